@@ -1,0 +1,33 @@
+# Notes
+
+## Open questions
+SPEC.md is silent on these. Each has the answer that the program gives today.
+
+- **When may a run see its score against final figures?** A score gives away the figure that it's
+  measured against. So a run is scored only on what it has received, and FINISH, which ends its
+  forecasting for good, moves it to the end of the archive, where the latest figures are final.
+- **What makes a figure final?** It's the latest one loaded for its series and period, by date of
+  publication. There's no way to mark one as final.
+- **May a client acknowledge a release without a forecast?** No. One that has nothing new to say
+  repeats its forecast, and each repeat is scored.
+- **May a client forecast a revision?** No. A forecast of a period that the run already has a figure
+  for is refused, since it would get a perfect score against the first figure.
+- **What if a release is loaded with a date that a run has passed?** The steps that the run has had
+  stay as they were, and it gets the late figures along with its next step.
+- **Can a release that was loaded by mistake be withdrawn?** No, since runs may have received it. A
+  wrong value can be corrected by another release, but a wrong date can't.
+- **Who may load releases or use a run?** Anyone who can connect, so the server listens only on the
+  loopback address. It guards against accidents: someone who wants to see the future can start a
+  second run at a later date.
+
+## Rules that must always hold
+1. My run never receives a figure that was published after its current date, not even in a score.
+2. My run gets no release until I've acknowledged the last one with a forecast.
+3. Once the next release is delivered, my forecast can't be changed within that run.
+4. A branch has exactly its parent's history up to the branching point, and nothing that either does
+   afterward changes the other.
+5. After each step, I hold the latest figure that was known then for every series and period.
+6. Whatever the server has confirmed or delivered is still there after a crash.
+7. My scores compare the forecasts that I made with the first and the final figures, exactly.
+
+## Other rules
