@@ -1,0 +1,47 @@
+// Names, periods and values. Each one's form is part of its type, so it's checked once, where it's
+// read from a request or from the disk.
+import time
+
+// The name of a series, a release or a run. It has no capitals, so that a row of a request or a
+// reply is never taken for END, OK or ERR.
+pub type Name = Text where is_name(it)
+
+// A year, a quarter, a month, a week or a day. Each has just one spelling, so that a forecast can't
+// miss its figure by writing the period another way.
+pub type Period = Text where is_period(it)
+
+pub type Number = Decimal(6)
+pub type Value = Number where -1_000_000_000_000 <= it <= 1_000_000_000_000
+
+// What a series was, or is forecast to be, in one period.
+pub data Figure { series: Name, period: Period, value: Value }
+
+fn is_name(text: Str) -> Bool {
+  1 <= text.size <= 64 and text.bytes.all(c => c is 'a'..='z' | '0'..='9' | '-' | '_' | '.')
+}
+
+fn is_period(text: Str) -> Bool {
+  (year, rest) = text.cut('-')
+  if year.size != 4 or year.parse_digits(10) is none { return false }
+  part = rest else return true
+  if part.strip_prefix("Q") is some(quarter) { return is_ordinal(quarter, digits: 1, last: 4) }
+  if part.strip_prefix("W") is some(week) { return is_ordinal(week, digits: 2, last: 53) }
+  is_ordinal(part, digits: 2, last: 12) or time.Date.parse(text) is not none
+}
+
+fn is_ordinal(text: Str, digits: Int, last: Int) -> Bool {
+  text.size == digits and text.parse_digits(10) is some(number) and 1 <= number <= last
+}
+
+// Returns the figures in order of series and period, or none if two are for the same ones.
+pub fn in_order(figures: [Figure]) -> List<Figure>? {
+  var sorted = figures.sorted_by(figure => (figure.series[..], figure.period[..]))
+  sorted.dedup_by(figure => (figure.series[..], figure.period[..]))
+  if sorted.size == figures.size { sorted } else { none }
+}
+
+expect is_period(each("2024", "2024-Q4", "2024-03", "2024-W53", "2024-02-29"))
+expect not is_period(each("", "24", "+024", "2024-", "2024-3", "2024-13", "2024-q1", "2024-Q5"))
+expect not is_period(each("2024-Q01", "2024-W00", "2024-W5", "2023-02-29", "2024-02-1"))
+expect is_name(each("cpi", "arrivals.air_2", "x".repeat(64)))
+expect not is_name(each("", "END", "a b", "é", "x".repeat(65)))

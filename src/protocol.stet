@@ -1,0 +1,46 @@
+// Parses a request. README.md lists the commands.
+import time
+import ./figures { Figure, Name, Number, Period, Value }
+import ./rejection { Rejection }
+
+pub const max_line_size = 256
+const max_release_figures = 10_000
+
+pub type Request = load(date: time.Date, name: Name, figures: List<Figure>)
+
+// Returns how many rows may follow a request's first line, or none if it isn't followed by rows and
+// END. That depends only on its first word, so a mistake later in the line doesn't turn its rows
+// into commands.
+pub fn max_rows(line: Str) -> Size? {
+  if line.words().first() is some("LOAD") { max_release_figures } else { none }
+}
+
+pub fn parse(line: Str, rows: [Text]) -> Request {
+  match line.words().list() {
+    ["LOAD", date, name] => :load(parse_date(date), parse_name(name), parse_figures(rows))
+    [word, ..] if is_command(word) => fail Rejection.arguments
+    else => fail Rejection.unknown
+  }
+}
+
+fn is_command(word: Str) -> Bool { word is "LOAD" }
+
+// Returns the figures in order of series and period.
+fn parse_figures(rows: [Text]) -> List<Figure> {
+  if rows.is_empty() { fail Rejection.empty }
+  figures.in_order(rows.map(row => parse_figure(row))) else fail Rejection.duplicate
+}
+
+fn parse_figure(row: Str) -> Figure {
+  [series, period, value] = row.words().list() else fail Rejection.arguments
+  Figure { series: parse_name(series), period: parse_period(period), value: parse_value(value) }
+}
+
+fn parse_name(word: Str) -> Name { Name.of(word) else fail Rejection.bad_name }
+fn parse_period(word: Str) -> Period { Period.of(word) else fail Rejection.bad_period }
+fn parse_date(word: Str) -> time.Date { time.Date.parse(word) else fail Rejection.bad_date }
+
+fn parse_value(word: Str) -> Value {
+  number = Number.read(word) else fail Rejection.bad_value
+  Value.of(number) else fail Rejection.bad_value
+}

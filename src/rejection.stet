@@ -1,0 +1,14 @@
+// Why a request was rejected. The client gets "ERR", the case's name and the explanation.
+pub table Rejection | explanation: Str {
+  unknown           | "there's no such command"
+  arguments         | "the line has the wrong number of words"
+  bad_name          | "a name has 1 to 64 of a-z, 0-9, '-', '_' and '.'"
+  bad_date          | "a date is written as 2024-03-31"
+  bad_period        | "a period is written as 2024, 2024-Q1, 2024-03, 2024-W13 or 2024-03-31"
+  bad_value         | "a value is a number within a trillion of 0, with up to six decimal places"
+  empty             | "there has to be at least one row before END"
+  long              | "a line is too long, or there are too many rows"
+  duplicate         | "two rows have the same series and period"
+  conflict          | "a release with that date and name has other figures"
+  full              | "the server has no room for that"
+}

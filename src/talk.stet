@@ -1,0 +1,87 @@
+// Handles one connection. A write gets its reply only once it's on disk.
+import error
+import net
+import server/listener
+import server/rules
+import ./protocol { Request }
+import ./rejection { Rejection }
+import ./state { database }
+
+pub const options: listener.Options = listener.Options {
+  idle_timeout: 1h,  // A client may take a long time to fit its model between two steps.
+  read_timeout: 1m,
+  request_read_timeout: 5m,
+  shutdown_timeout: 4s,
+  files_per_connection: 0,
+  memory_per_connection: 8 << 20,  // This is enough for the largest release.
+}
+
+pub fn handle_connection(edit connection: listener.Connection) {
+  loop {
+    connection.mark_idle()  // A shutdown doesn't wait for a connection that is between requests.
+    line = read_line(edit connection)
+    if line.is_blank() { continue }
+    rows = if protocol.max_rows(line) is some(limit) {
+      read_rows(edit connection, limit)
+    } else {
+      []
+    }
+
+    respond(edit connection, protocol.parse(line, rows)) catch e {
+      match e {
+        // The client may be speaking another protocol, so its later lines mustn't run as commands.
+        Rejection(:unknown) => return connection.send(error_line(:unknown))
+        Rejection(reason) => connection.send(error_line(reason))
+        listener.EndReason(reason) => fail reason
+        error.Error(failure) => {
+          // Requests that were sent behind this one may rely on it, so they aren't run.
+          Log.line("can't save a change: {failure}")
+          return connection.send(unsaved_line(failure))
+        }
+      }
+    }
+  }
+}
+
+fn read_line(edit connection: listener.Connection) -> Text {
+  connection.read_line(protocol.max_line_size).utf8_lossy()
+}
+
+fn read_rows(edit connection: listener.Connection, limit: Size) -> List<Text> {
+  var rows = List<Text>()
+  loop {
+    row = read_line(edit connection)
+    if row.trim() == "END" { return rows }
+    if rows.size == limit { fail listener.EndReason.too_long }
+    rows.push(row)
+  }
+}
+
+fn respond(edit connection: listener.Connection, request: Request) {
+  match request {
+    :load(date, name, figures) => {
+      is_new =
+        database.change(rules.no_caller(), (state, _) => state.archive.load(date, name, figures))
+      connection.send("OK {if is_new { "loaded" } else { "unchanged" }}\n")
+    }
+  }
+}
+
+fn error_line(reason: Rejection) -> Text { "ERR {reason.name} {reason.explanation}\n" }
+
+fn unsaved_line(failure: error.Error) -> Text {
+  if failure.had_no_effect() {
+    "ERR unsaved the server can't save that now, and nothing has changed\n"
+  } else {
+    "ERR unsure that may or may not have been saved\n"
+  }
+}
+
+// The listener calls this whenever a connection ends, unless handle_connection returned normally.
+pub fn send_goodbye(socket: net.Conn, reason: listener.EndReason) {
+  match reason {
+    :full => _ = Net.write(socket, error_line(:full))
+    :too_long => _ = Net.write(socket, error_line(:long))
+    :draining | :idle | :stopped(_) | :closed | :aborted => {}
+  }
+}
