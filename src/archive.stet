@@ -11,6 +11,17 @@ const max_releases = 100_000
 pub data Stamp { date: time.Date, serial: Size }
 pub Stamp is Ordered
 
+// What a run can see of the archive: the releases up to a place in the order of publication, out of
+// the first `loaded` to be loaded. So what's in a view never changes, whatever is loaded later.
+pub data View { through: Stamp, loaded: Size }
+
+pub fn View.date(self) -> time.Date { @through.date }
+
+fn View.has(self, stamp: Stamp) -> Bool { stamp <= @through and stamp.serial <= @loaded }
+
+// A figure as one release gave it.
+pub data Vintage { figure: Figure, published: time.Date }
+
 data Release { name: Name }
 data ReleaseIndexes { title: store.Index<(time.Date, Name)> }
 
@@ -37,6 +48,8 @@ pub Archive is store.Tables
 
 pub fn Archive.new() -> Archive { Archive {} }
 
+// ## Loading
+
 // Adds a release, whose figures are in order of series and period. Returns false if it's there
 // already, so that a file of releases can be sent again after a lost reply.
 pub fn Archive.load(edit self, date: time.Date, name: Name, figures: [Figure]) -> Bool {
@@ -58,4 +71,32 @@ pub fn Archive.load(edit self, date: time.Date, name: Name, figures: [Figure]) -
 fn Archive.figures_of(self, stamp: Stamp) -> List<Figure> {
   rows = @figures.all_with_key(it => it.release, stamp.serial).to_list()
   rows.map(((key, value)) => Figure { series: key.0, period: key.1, value })
+}
+
+// ## Views
+
+// Returns a view of all that had been published by the end of a day.
+pub fn Archive.view_on(self, date: time.Date) -> View {
+  loaded = @releases.size()
+  View { through: Stamp { date, serial: loaded }, loaded }
+}
+
+// ## Reading through a view
+
+// Returns the view's releases, in the order of publication.
+pub fn Archive.releases_in(self, view: View) -> List<Stamp> {
+  @releases.all().through(view.through).keys().filter(stamp => view.has(stamp))
+}
+
+// Returns a release's figures, apart from those that a later release in the view has revised.
+pub fn Archive.standing_figures(self, view: View, stamp: Stamp) -> List<Vintage> {
+  if not view.has(stamp) { return [] }
+  standing = @figures_of(stamp).filter(figure => not @is_revised(view, figure, stamp))
+  standing.map(figure => Vintage { figure, published: stamp.date })
+}
+
+fn Archive.is_revised(self, view: View, figure: Figure, stamp: Stamp) -> Bool {
+  Figure { series, period, .. } = figure
+  later = @figures.all().after((series, period, stamp)).through((series, period, view.through))
+  later.any(row => view.has(row.key().2))
 }

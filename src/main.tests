@@ -65,3 +65,46 @@ test "a line that isn't a command, or is too long, closes the connection" {
     expect load("2024-02-10 jan", "cpi 2024-01 2") == "OK loaded"
   })
 }
+
+// ## Starting
+
+// January's arrivals are first put at 900, and then revised to 950 and to 940.
+fn load_island() {
+  expect load("2024-02-10 jan", "arrivals 2024-01 900") == "OK loaded"
+  expect load("2024-03-10 feb", "arrivals 2024-01 950\narrivals 2024-02 1000") == "OK loaded"
+  expect load("2024-04-10 mar", "arrivals 2024-02 1040\narrivals 2024-03 1200") == "OK loaded"
+  expect load("2024-12-01 audit", "arrivals 2024-01 940\narrivals 2024-03 1100") == "OK loaded"
+  expect load("2024-03-10 prices", "cpi 2024-02 -0.25") == "OK loaded"
+}
+
+test "a run starts with the latest figures that had been published by the end of its first day" {
+  with_server(() => {
+    load_island()
+    expect ask("START a 0000-01-01") == "OK step=0 date=0000-01-01"
+    expect ask("START b 2024-03-09") == "arrivals 2024-01 900 2024-02-10\nOK step=0 date=2024-03-09"
+    expect ask("START c 2024-03-10") == """
+      arrivals 2024-01 950 2024-03-10
+      arrivals 2024-02 1000 2024-03-10
+      cpi 2024-02 -0.25 2024-03-10
+      OK step=0 date=2024-03-10
+      """
+    expect ask("START d 9999-12-31") == """
+      cpi 2024-02 -0.25 2024-03-10
+      arrivals 2024-02 1040 2024-04-10
+      arrivals 2024-01 940 2024-12-01
+      arrivals 2024-03 1100 2024-12-01
+      OK step=0 date=9999-12-31
+      """
+  })
+}
+
+test "what a run knows isn't changed by a later load, or by starting it again" {
+  with_server(() => {
+    load_island()
+    known = ask("START a 2024-03-09")
+    expect load("2024-02-20 fix", "arrivals 2024-01 910") == "OK loaded"
+    expect ask("START a 2024-12-01") == "ERR exists"
+    expect ask("KNOWN a") == known
+    expect ask("KNOWN b") == "ERR missing"
+  })
+}

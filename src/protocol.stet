@@ -6,7 +6,10 @@ import ./rejection { Rejection }
 pub const max_line_size = 256
 const max_release_figures = 10_000
 
-pub type Request = load(date: time.Date, name: Name, figures: List<Figure>)
+pub type Request =
+  | load(date: time.Date, name: Name, figures: List<Figure>)
+  | start(run: Name, date: time.Date)
+  | known(run: Name)
 
 // Returns how many rows may follow a request's first line, or none if it isn't followed by rows and
 // END. That depends only on its first word, so a mistake later in the line doesn't turn its rows
@@ -18,12 +21,14 @@ pub fn max_rows(line: Str) -> Size? {
 pub fn parse(line: Str, rows: [Text]) -> Request {
   match line.words().list() {
     ["LOAD", date, name] => :load(parse_date(date), parse_name(name), parse_figures(rows))
+    ["START", run, date] => :start(parse_name(run), parse_date(date))
+    ["KNOWN", run] => :known(parse_name(run))
     [word, ..] if is_command(word) => fail Rejection.arguments
     else => fail Rejection.unknown
   }
 }
 
-fn is_command(word: Str) -> Bool { word is "LOAD" }
+fn is_command(word: Str) -> Bool { word is "LOAD" | "START" | "KNOWN" }
 
 // Returns the figures in order of series and period.
 fn parse_figures(rows: [Text]) -> List<Figure> {

@@ -10,5 +10,8 @@ pub table Rejection | explanation: Str {
   long              | "a line is too long, or there are too many rows"
   duplicate         | "two rows have the same series and period"
   conflict          | "a release with that date and name has other figures"
+  exists            | "there's already a run with that name"
+  missing           | "there's no run with that name"
+  ahead             | "the run hasn't reached that step"
   full              | "the server has no room for that"
 }

@@ -2,8 +2,9 @@
 import server/saved_state
 import server/store
 import ./archive { Archive }
+import ./runs { Runs }
 
-pub data State { archive: Archive = Archive.new() }
+pub data State { archive: Archive = Archive.new(), runs: Runs = Runs.new() }
 
 pub State is store.Tables
 

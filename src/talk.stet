@@ -1,11 +1,11 @@
-// Handles one connection. A write gets its reply only once it's on disk.
+// Handles one connection: it reads each request, has it carried out, and reports any failure.
 import error
 import net
 import server/listener
-import server/rules
-import ./protocol { Request }
+import ./commands
+import ./protocol
 import ./rejection { Rejection }
-import ./state { database }
+import ./replies
 
 pub const options: listener.Options = listener.Options {
   idle_timeout: 1h,  // A client may take a long time to fit its model between two steps.
@@ -27,16 +27,16 @@ pub fn handle_connection(edit connection: listener.Connection) {
       []
     }
 
-    respond(edit connection, protocol.parse(line, rows)) catch e {
+    commands.respond(edit connection, protocol.parse(line, rows)) catch e {
       match e {
         // The client may be speaking another protocol, so its later lines mustn't run as commands.
-        Rejection(:unknown) => return connection.send(error_line(:unknown))
-        Rejection(reason) => connection.send(error_line(reason))
+        Rejection(:unknown) => return connection.send(replies.rejected(:unknown))
+        Rejection(reason) => connection.send(replies.rejected(reason))
         listener.EndReason(reason) => fail reason
         error.Error(failure) => {
           // Requests that were sent behind this one may rely on it, so they aren't run.
           Log.line("can't save a change: {failure}")
-          return connection.send(unsaved_line(failure))
+          return connection.send(replies.unsaved(failure))
         }
       }
     }
@@ -57,31 +57,11 @@ fn read_rows(edit connection: listener.Connection, limit: Size) -> List<Text> {
   }
 }
 
-fn respond(edit connection: listener.Connection, request: Request) {
-  match request {
-    :load(date, name, figures) => {
-      is_new =
-        database.change(rules.no_caller(), (state, _) => state.archive.load(date, name, figures))
-      connection.send("OK {if is_new { "loaded" } else { "unchanged" }}\n")
-    }
-  }
-}
-
-fn error_line(reason: Rejection) -> Text { "ERR {reason.name} {reason.explanation}\n" }
-
-fn unsaved_line(failure: error.Error) -> Text {
-  if failure.had_no_effect() {
-    "ERR unsaved the server can't save that now, and nothing has changed\n"
-  } else {
-    "ERR unsure that may or may not have been saved\n"
-  }
-}
-
 // The listener calls this whenever a connection ends, unless handle_connection returned normally.
 pub fn send_goodbye(socket: net.Conn, reason: listener.EndReason) {
   match reason {
-    :full => _ = Net.write(socket, error_line(:full))
-    :too_long => _ = Net.write(socket, error_line(:long))
+    :full => _ = Net.write(socket, replies.rejected(:full))
+    :too_long => _ = Net.write(socket, replies.rejected(:long))
     :draining | :idle | :stopped(_) | :closed | :aborted => {}
   }
 }
