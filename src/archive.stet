@@ -23,11 +23,12 @@ fn View.has(self, stamp: Stamp) -> Bool { stamp <= @through and stamp.serial <= 
 pub data Vintage { figure: Figure, published: time.Date }
 
 data Release { name: Name }
-data ReleaseIndexes { title: store.Index<(time.Date, Name)> }
+data ReleaseIndexes { title: store.Index<(time.Date, Name)>, serial: store.Index<Size> }
 
 ReleaseIndexes is store.Indexes<Stamp, Release> {
   fn add_keys(edit self, stamp: Stamp, release: Release) {
     @title.add_unique((stamp.date, release.name))
+    @serial.add_unique(stamp.serial)
   }
 }
 
@@ -81,11 +82,33 @@ pub fn Archive.view_on(self, date: time.Date) -> View {
   View { through: Stamp { date, serial: loaded }, loaded }
 }
 
+// Returns the view that ends with the first release after this one's, and that release's name.
+pub fn Archive.next_view(self, view: View) -> (View, Name)? {
+  [(stamp, release)] = @releases.all().after(view.through).limit(1).to_list() else return none
+  (View { through: stamp, loaded: @releases.size() }, release.name)
+}
+
 // ## Reading through a view
 
-// Returns the view's releases, in the order of publication.
-pub fn Archive.releases_in(self, view: View) -> List<Stamp> {
-  @releases.all().through(view.through).keys().filter(stamp => view.has(stamp))
+// Returns the releases that a view has and an earlier one didn't, in the order of publication.
+pub fn Archive.releases_in(self, view: View, since: View?) -> List<Stamp> {
+  var stamps = @releases.all().after(since?.through).through(view.through).keys()
+  if since is some(earlier) {
+    // These were loaded after the earlier view was taken, with dates that it had already passed.
+    loaded_since = @releases.all_by(it => it.serial).after(earlier.loaded).through(view.loaded)
+    stamps = loaded_since.keys().filter(stamp => stamp <= earlier.through).sorted() + stamps
+  }
+
+  stamps.filter(stamp => view.has(stamp))
+}
+
+// Returns the value that was first published for a period, if the view has it.
+pub fn Archive.first_value(self, view: View, series: Name, period: Period) -> Value? {
+  for row in @figures.all().from((series, period)).through((series, period, view.through)) {
+    if view.has(row.key().2) { return row.value() }
+  }
+
+  none
 }
 
 // Returns a release's figures, apart from those that a later release in the view has revised.

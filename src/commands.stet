@@ -3,6 +3,7 @@
 import tasks
 import server/listener
 import server/rules
+import ./archive { View }
 import ./figures { Name }
 import ./protocol { Request }
 import ./rejection { Rejection }
@@ -17,9 +18,23 @@ pub fn respond(edit connection: listener.Connection, request: Request) {
     }
     :start(run, date) => {
       change(state => state.runs.start(run, date, state.archive))
-      send_known(edit connection, run, 0)
+      send_step(edit connection, run, 0)
     }
-    :known(run) => send_known(edit connection, run, database.state().runs.run(run).step)
+    :acknowledge(run, step, forecasts) => {
+      change(state => state.runs.acknowledge(run, step, forecasts, state.archive))
+      connection.send(replies.ok("forecasts={forecasts.size}"))
+    }
+    :next(run, step) => {
+      change(state => state.runs.advance(run, step, state.archive))
+      send_step(edit connection, run, step + 1)
+    }
+    :read(run, step) => send_step(edit connection, run, step)
+    :known(run) => send_figures(edit connection, run, database.state().runs.run(run).step, none)
+    :status(run) => connection.send(replies.ok(replies.status_words(database.state().runs, run)))
+    :forecasts(run, step) => {
+      forecasts = database.state().runs.forecasts(run, step)
+      connection.send(replies.forecast_rows(forecasts) + replies.ok("forecasts={forecasts.size}"))
+    }
   }
 }
 
@@ -27,11 +42,17 @@ fn change<T: Copy + Owned>(apply: pure fn(edit State) -> T fails Rejection uses 
   database.change(rules.no_caller(), (state, _) => apply(edit state))
 }
 
-// Sends all that a run knew at one of its steps. That may be most of the archive, so it goes a
-// release at a time, and other clients get a turn in between. They can't change what's in the view.
-fn send_known(edit connection: listener.Connection, run: Name, number: Size) {
+fn send_step(edit connection: listener.Connection, run: Name, number: Size) {
+  since: View? = if number == 0 { none } else { database.state().runs.step(run, number - 1).view }
+  send_figures(edit connection, run, number, since)
+}
+
+// Sends what a run knew at one of its steps, apart from what it had in the view `since`. That may
+// be most of the archive, so it goes a release at a time, and other clients get a turn in between.
+// They can't change what's in a view.
+fn send_figures(edit connection: listener.Connection, run: Name, number: Size, since: View?) {
   step = database.state().runs.step(run, number)
-  stamps = database.state().archive.releases_in(step.view)
+  stamps = database.state().archive.releases_in(step.view, since)
   for stamp in stamps {
     vintages = database.state().archive.standing_figures(step.view, stamp)
     connection.send(replies.vintage_rows(vintages))

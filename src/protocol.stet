@@ -5,30 +5,47 @@ import ./rejection { Rejection }
 
 pub const max_line_size = 256
 const max_release_figures = 10_000
+const max_step_forecasts = 1_000
 
 pub type Request =
   | load(date: time.Date, name: Name, figures: List<Figure>)
   | start(run: Name, date: time.Date)
+  | acknowledge(run: Name, step: Size, forecasts: List<Figure>)
+  | next(run: Name, step: Size)
+  | read(run: Name, step: Size)
   | known(run: Name)
+  | status(run: Name)
+  | forecasts(run: Name, step: Size)
 
 // Returns how many rows may follow a request's first line, or none if it isn't followed by rows and
 // END. That depends only on its first word, so a mistake later in the line doesn't turn its rows
 // into commands.
 pub fn max_rows(line: Str) -> Size? {
-  if line.words().first() is some("LOAD") { max_release_figures } else { none }
+  match try line.words().first() {
+    "LOAD" => max_release_figures
+    "ACK" => max_step_forecasts
+    else => none
+  }
 }
 
 pub fn parse(line: Str, rows: [Text]) -> Request {
   match line.words().list() {
     ["LOAD", date, name] => :load(parse_date(date), parse_name(name), parse_figures(rows))
     ["START", run, date] => :start(parse_name(run), parse_date(date))
+    ["ACK", run, step] => :acknowledge(parse_name(run), parse_step(step), parse_figures(rows))
+    ["NEXT", run, step] => :next(parse_name(run), parse_step(step))
+    ["READ", run, step] => :read(parse_name(run), parse_step(step))
     ["KNOWN", run] => :known(parse_name(run))
+    ["STATUS", run] => :status(parse_name(run))
+    ["FORECASTS", run, step] => :forecasts(parse_name(run), parse_step(step))
     [word, ..] if is_command(word) => fail Rejection.arguments
     else => fail Rejection.unknown
   }
 }
 
-fn is_command(word: Str) -> Bool { word is "LOAD" | "START" | "KNOWN" }
+fn is_command(word: Str) -> Bool {
+  word is "LOAD" | "START" | "ACK" | "NEXT" | "READ" | "KNOWN" | "STATUS" | "FORECASTS"
+}
 
 // Returns the figures in order of series and period.
 fn parse_figures(rows: [Text]) -> List<Figure> {
@@ -48,4 +65,9 @@ fn parse_date(word: Str) -> time.Date { time.Date.parse(word) else fail Rejectio
 fn parse_value(word: Str) -> Value {
   number = Number.read(word) else fail Rejection.bad_value
   Value.of(number) else fail Rejection.bad_value
+}
+
+fn parse_step(word: Str) -> Size {
+  number = word.parse_digits(10) else fail Rejection.bad_step
+  Size.of(number) else fail Rejection.bad_step
 }

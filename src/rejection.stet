@@ -6,6 +6,7 @@ pub table Rejection | explanation: Str {
   bad_date          | "a date is written as 2024-03-31"
   bad_period        | "a period is written as 2024, 2024-Q1, 2024-03, 2024-W13 or 2024-03-31"
   bad_value         | "a value is a number within a trillion of 0, with up to six decimal places"
+  bad_step          | "a step is a whole number from 0"
   empty             | "there has to be at least one row before END"
   long              | "a line is too long, or there are too many rows"
   duplicate         | "two rows have the same series and period"
@@ -13,5 +14,9 @@ pub table Rejection | explanation: Str {
   exists            | "there's already a run with that name"
   missing           | "there's no run with that name"
   ahead             | "the run hasn't reached that step"
+  locked            | "the next step has been delivered, so those forecasts can't change"
+  published         | "the run already has a figure for a period that you forecast"
+  unacknowledged    | "the run's current step has to be acknowledged first"
+  end               | "the archive has no later release"
   full              | "the server has no room for that"
 }

@@ -1,9 +1,9 @@
 // The text of replies. A reply is any number of rows, and then a line that begins with OK or ERR.
 import error
 import ./archive { Vintage }
-import ./figures { Figure, Number }
+import ./figures { Figure, Name, Number }
 import ./rejection { Rejection }
-import ./runs { Step }
+import ./runs { Runs, Step }
 
 pub fn ok(details: Str) -> Text { "OK {details}\n" }
 
@@ -21,7 +21,23 @@ pub fn vintage_rows(vintages: [Vintage]) -> Text {
   vintages.map(vintage => "{figure_words(vintage.figure)} {vintage.published}\n").join("")
 }
 
-pub fn step_words(number: Size, step: Step) -> Text { "step={number} date={step.view.date()}" }
+pub fn forecast_rows(forecasts: [Figure]) -> Text {
+  forecasts.map(forecast => "{figure_words(forecast)}\n").join("")
+}
+
+pub fn step_words(number: Size, step: Step) -> Text {
+  event = match step.event {
+    :start => "start"
+    :release(name) => "release:{name}"
+  }
+
+  "step={number} date={step.view.date()} event={event}"
+}
+
+pub fn status_words(runs: Runs, name: Name) -> Text {
+  run = runs.run(name)
+  "{step_words(run.step, runs.current_step(name))} forecasts={run.pending.size}"
+}
 
 fn figure_words(figure: Figure) -> Text {
   "{figure.series} {figure.period} {number_word(figure.value)}"

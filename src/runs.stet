@@ -2,15 +2,21 @@
 import time
 import server/store
 import ./archive { Archive, View }
-import ./figures { Name }
+import ./figures { Figure, Name }
 import ./rejection { Rejection }
 
 const max_runs = 100_000
 
-// One delivery to a run. Step 0 is what was known on the day that it started.
-pub data Step { view: View }
+pub type Event = start | release(Name)
 
-pub data Run { step: Size = 0 }
+// One delivery to a run. Step 0 is what was known on the day that it started. A step never changes,
+// so it's here that the forecasts for the step before it are locked.
+pub data Step { event: Event, view: View, earned_by: List<Figure> = [] }
+
+pub data Run {
+  step: Size = 0,
+  pending: List<Figure> = [],  // The forecasts for that step, which can still be replaced.
+}
 
 pub type Runs {
   runs: store.Table<Name, Run> = store.Table(),
@@ -30,12 +36,56 @@ pub fn Runs.step(self, name: Name, number: Size) -> Step {
   @steps.get((name, number)) else panic("a run's steps are never removed")
 }
 
+pub fn Runs.current_step(self, name: Name) -> Step { @step(name, @run(name).step) }
+
+// Returns the forecasts with which a step was acknowledged.
+pub fn Runs.forecasts(self, name: Name, number: Size) -> List<Figure> {
+  run = @run(name)
+  if number > run.step { fail Rejection.ahead }
+  if number == run.step { run.pending } else { @step(name, number + 1).earned_by }
+}
+
 // ## Changes
 
 pub fn Runs.start(edit self, name: Name, date: time.Date, archive: Archive) {
   @check_can_add(name)
   @runs.insert(name, Run {})
-  @steps.insert((name, 0), Step { view: archive.view_on(date) })
+  @steps.insert((name, 0), Step { event: :start, view: archive.view_on(date) })
+}
+
+// Sets the forecasts for the run's current step, in place of any that it had.
+pub fn Runs.acknowledge(
+  edit self,
+  name: Name,
+  number: Size,
+  forecasts: [Figure],
+  archive: Archive,
+) {
+  run = @run(name)
+  if number > run.step { fail Rejection.ahead }
+  if number < run.step { fail Rejection.locked }
+
+  view = @step(name, number).view
+  if forecasts.any(
+    forecast => archive.first_value(view, forecast.series, forecast.period) is not none
+  ) {
+    fail Rejection.published
+  }
+
+  @runs.put(name, Run { ..run, pending: copy forecasts })
+}
+
+// Makes sure that the run has the step after this one. If it has already, nothing changes, so a
+// client that lost the reply can ask again without skipping a release.
+pub fn Runs.advance(edit self, name: Name, number: Size, archive: Archive) {
+  run = @run(name)
+  if number > run.step { fail Rejection.ahead }
+  if number < run.step { return }
+  if run.pending.is_empty() { fail Rejection.unacknowledged }
+
+  (view, release) = archive.next_view(@step(name, number).view) else fail Rejection.end
+  @steps.insert((name, number + 1), Step { event: :release(release), view, earned_by: run.pending })
+  @runs.put(name, Run { ..run, step: number + 1, pending: [] })
 }
 
 fn Runs.check_can_add(self, name: Name) {
