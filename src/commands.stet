@@ -1,5 +1,6 @@
 // Carries out a request. A write gets its reply only once it's on disk, and a read sees only what's
 // on disk, so a crash can't take back anything that a client has been told.
+import cores
 import tasks
 import server/listener
 import server/rules
@@ -20,6 +21,10 @@ pub fn respond(edit connection: listener.Connection, request: Request) {
       change(state => state.runs.start(run, date, state.archive))
       send_step(edit connection, run, 0)
     }
+    :branch(run, parent, step) => {
+      change(state => state.runs.branch(run, parent, step))
+      send_figures(edit connection, run, step, none)
+    }
     :acknowledge(run, step, forecasts) => {
       change(state => state.runs.acknowledge(run, step, forecasts, state.archive))
       connection.send(replies.ok("forecasts={forecasts.size}"))
@@ -30,16 +35,28 @@ pub fn respond(edit connection: listener.Connection, request: Request) {
     }
     :read(run, step) => send_step(edit connection, run, step)
     :known(run) => send_figures(edit connection, run, database.state().runs.run(run).step, none)
-    :status(run) => connection.send(replies.ok(replies.status_words(database.state().runs, run)))
+    :status(run) => connection.send(replies.status(database.state().runs, run))
     :forecasts(run, step) => {
       forecasts = database.state().runs.forecasts(run, step)
       connection.send(replies.forecast_rows(forecasts) + replies.ok("forecasts={forecasts.size}"))
     }
+    :history(run) => send_report(edit connection, state => replies.history(state.runs, run))
+    :runs => send_report(edit connection, state => replies.all_runs(state.runs))
   }
 }
 
 fn change<T: Copy + Owned>(apply: pure fn(edit State) -> T fails Rejection uses nothing) -> T {
   database.change(rules.no_caller(), (state, _) => apply(edit state))
+}
+
+// Sends a reply that may take long to work out. Other clients are served meanwhile.
+fn send_report(
+  edit connection: listener.Connection,
+  report: pure fn(State) -> Text fails Rejection uses nothing,
+) {
+  state = database.state()
+  reply = cores.compute(() => report(state)) else fail listener.EndReason.aborted
+  connection.send(reply)
 }
 
 fn send_step(edit connection: listener.Connection, run: Name, number: Size) {

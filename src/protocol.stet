@@ -10,12 +10,15 @@ const max_step_forecasts = 1_000
 pub type Request =
   | load(date: time.Date, name: Name, figures: List<Figure>)
   | start(run: Name, date: time.Date)
+  | branch(run: Name, parent: Name, step: Size)
   | acknowledge(run: Name, step: Size, forecasts: List<Figure>)
   | next(run: Name, step: Size)
   | read(run: Name, step: Size)
   | known(run: Name)
   | status(run: Name)
   | forecasts(run: Name, step: Size)
+  | history(run: Name)
+  | runs
 
 // Returns how many rows may follow a request's first line, or none if it isn't followed by rows and
 // END. That depends only on its first word, so a mistake later in the line doesn't turn its rows
@@ -32,19 +35,23 @@ pub fn parse(line: Str, rows: [Text]) -> Request {
   match line.words().list() {
     ["LOAD", date, name] => :load(parse_date(date), parse_name(name), parse_figures(rows))
     ["START", run, date] => :start(parse_name(run), parse_date(date))
+    ["BRANCH", run, parent, step] => :branch(parse_name(run), parse_name(parent), parse_step(step))
     ["ACK", run, step] => :acknowledge(parse_name(run), parse_step(step), parse_figures(rows))
     ["NEXT", run, step] => :next(parse_name(run), parse_step(step))
     ["READ", run, step] => :read(parse_name(run), parse_step(step))
     ["KNOWN", run] => :known(parse_name(run))
     ["STATUS", run] => :status(parse_name(run))
     ["FORECASTS", run, step] => :forecasts(parse_name(run), parse_step(step))
+    ["HISTORY", run] => :history(parse_name(run))
+    ["RUNS"] => :runs
     [word, ..] if is_command(word) => fail Rejection.arguments
     else => fail Rejection.unknown
   }
 }
 
 fn is_command(word: Str) -> Bool {
-  word is "LOAD" | "START" | "ACK" | "NEXT" | "READ" | "KNOWN" | "STATUS" | "FORECASTS"
+  word is "LOAD" | "START" | "BRANCH" | "ACK" | "NEXT" | "READ" | "KNOWN" | "STATUS" | "FORECASTS"
+    | "HISTORY" | "RUNS"
 }
 
 // Returns the figures in order of series and period.

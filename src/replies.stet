@@ -34,9 +34,30 @@ pub fn step_words(number: Size, step: Step) -> Text {
   "step={number} date={step.view.date()} event={event}"
 }
 
-pub fn status_words(runs: Runs, name: Name) -> Text {
+pub fn status(runs: Runs, name: Name) -> Text { ok(status_words(runs, name)) }
+
+pub fn all_runs(runs: Runs) -> Text {
+  rows = runs.names().map(name => "run={name} {status_words(runs, name)}\n")
+  rows.join("") + ok("runs={rows.size}")
+}
+
+pub fn history(runs: Runs, name: Name) -> Text {
+  last = runs.run(name).step
+  var rows = ""
+  for number in 0..=last { rows.add("{progress_words(runs, name, number)}\n") }
+
+  rows + ok("steps={last + 1}")
+}
+
+fn status_words(runs: Runs, name: Name) -> Text {
   run = runs.run(name)
-  "{step_words(run.step, runs.current_step(name))} forecasts={run.pending.size}"
+  progress = progress_words(runs, name, run.step)
+  origin = run.origin else return progress
+  "{progress} parent={origin.parent}:{origin.step}"
+}
+
+fn progress_words(runs: Runs, name: Name, number: Size) -> Text {
+  "{step_words(number, runs.step(name, number))} forecasts={runs.forecasts(name, number).size}"
 }
 
 fn figure_words(figure: Figure) -> Text {

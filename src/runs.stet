@@ -3,9 +3,11 @@ import time
 import server/store
 import ./archive { Archive, View }
 import ./figures { Figure, Name }
+import ./lineage { Lineage }
 import ./rejection { Rejection }
 
 const max_runs = 100_000
+const max_depth = 1_000
 
 pub type Event = start | release(Name)
 
@@ -13,7 +15,11 @@ pub type Event = start | release(Name)
 // so it's here that the forecasts for the step before it are locked.
 pub data Step { event: Event, view: View, earned_by: List<Figure> = [] }
 
+pub data Origin { parent: Name, step: Size }
+
 pub data Run {
+  origin: Origin? = none,  // Where it was branched from, if it was.
+  lineage: Lineage = Lineage.new(),
   step: Size = 0,
   pending: List<Figure> = [],  // The forecasts for that step, which can still be replaced.
 }
@@ -29,14 +35,16 @@ pub fn Runs.new() -> Runs { Runs {} }
 
 // ## Reading
 
+pub fn Runs.names(self) -> List<Name> { @runs.all().keys() }
+
 pub fn Runs.run(self, name: Name) -> Run { @runs.get(name) else fail Rejection.missing }
 
 pub fn Runs.step(self, name: Name, number: Size) -> Step {
-  if number > @run(name).step { fail Rejection.ahead }
-  @steps.get((name, number)) else panic("a run's steps are never removed")
+  run = @run(name)
+  if number > run.step { fail Rejection.ahead }
+  @steps.get((run.lineage.owner(name, number), number))
+    else panic("a run's steps are never removed")
 }
-
-pub fn Runs.current_step(self, name: Name) -> Step { @step(name, @run(name).step) }
 
 // Returns the forecasts with which a step was acknowledged.
 pub fn Runs.forecasts(self, name: Name, number: Size) -> List<Figure> {
@@ -51,6 +59,17 @@ pub fn Runs.start(edit self, name: Name, date: time.Date, archive: Archive) {
   @check_can_add(name)
   @runs.insert(name, Run {})
   @steps.insert((name, 0), Step { event: :start, view: archive.view_on(date) })
+}
+
+// Adds a run that has just received one of the parent's steps, and has yet to acknowledge it.
+pub fn Runs.branch(edit self, name: Name, parent: Name, number: Size) {
+  source = @run(parent)
+  if number > source.step { fail Rejection.ahead }
+  @check_can_add(name)
+
+  lineage = source.lineage.branch(parent, number)
+  if lineage.depth() > max_depth { fail Rejection.deep }
+  @runs.insert(name, Run { origin: Origin { parent, step: number }, lineage, step: number })
 }
 
 // Sets the forecasts for the run's current step, in place of any that it had.
