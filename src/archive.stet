@@ -88,6 +88,12 @@ pub fn Archive.next_view(self, view: View) -> (View, Name)? {
   (View { through: stamp, loaded: @releases.size() }, release.name)
 }
 
+// Returns a view of every release, whose date is no earlier than this one's.
+pub fn Archive.final_view(self, view: View) -> View {
+  later = @releases.all().after(view.through).reversed().limit(1).keys()
+  View { through: later.first() else view.through, loaded: @releases.size() }
+}
+
 // ## Reading through a view
 
 // Returns the releases that a view has and an earlier one didn't, in the order of publication.

@@ -33,6 +33,10 @@ pub fn respond(edit connection: listener.Connection, request: Request) {
       change(state => state.runs.advance(run, step, state.archive))
       send_step(edit connection, run, step + 1)
     }
+    :finish(run) => {
+      change(state => state.runs.finish(run, state.archive))
+      connection.send(replies.status(database.state().runs, run))
+    }
     :read(run, step) => send_step(edit connection, run, step)
     :known(run) => send_figures(edit connection, run, database.state().runs.run(run).step, none)
     :status(run) => connection.send(replies.status(database.state().runs, run))

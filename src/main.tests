@@ -288,3 +288,37 @@ test "when two clients take the same name at once, one gets it" {
     expect answers.sorted() == ["ERR exists", ask("KNOWN a")]
   })
 }
+
+// ## Finishing
+
+test "finishing locks a run's forecasts for good, and moves it to the end of the archive" {
+  with_server(() => {
+    start_island_run()
+    expect ask("FINISH a") == "ERR unacknowledged"
+    expect ack("a 0", "gdp 2030 1") == "OK forecasts=1"
+    for _ in 0..2 {
+      expect ask("FINISH a") == "OK step=1 date=2024-12-01 event=finish forecasts=0"
+    }
+
+    expect ask("READ a 1").contains("arrivals 2024-01 940 2024-12-01")
+
+    expect load("2025-01-10 dec", "arrivals 2024-12 1") == "OK loaded"
+    expect ack("a 0", "gdp 2030 2") == "ERR locked"
+    expect ack("a 1", "gdp 2030 2") == "ERR finished"
+    expect ask("NEXT a 1") == "ERR finished"
+    _ = ask("BRANCH b a 1")
+    expect ack("b 1", "gdp 2030 2") == "ERR finished"
+
+    expect ask("FINISH a") == "OK step=2 date=2025-01-10 event=finish forecasts=0"
+    expect ask("FORECASTS a 0") == "gdp 2030 1\nOK forecasts=1"
+  })
+}
+
+test "finishing a run that started after the last release doesn't move its date back" {
+  with_server(() => {
+    load_island()
+    _ = ask("START a 2029-01-01")
+    expect ack("a 0", "gdp 2030 1") == "OK forecasts=1"
+    expect ask("FINISH a") == "OK step=1 date=2029-01-01 event=finish forecasts=0"
+  })
+}

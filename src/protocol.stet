@@ -13,6 +13,7 @@ pub type Request =
   | branch(run: Name, parent: Name, step: Size)
   | acknowledge(run: Name, step: Size, forecasts: List<Figure>)
   | next(run: Name, step: Size)
+  | finish(run: Name)
   | read(run: Name, step: Size)
   | known(run: Name)
   | status(run: Name)
@@ -38,6 +39,7 @@ pub fn parse(line: Str, rows: [Text]) -> Request {
     ["BRANCH", run, parent, step] => :branch(parse_name(run), parse_name(parent), parse_step(step))
     ["ACK", run, step] => :acknowledge(parse_name(run), parse_step(step), parse_figures(rows))
     ["NEXT", run, step] => :next(parse_name(run), parse_step(step))
+    ["FINISH", run] => :finish(parse_name(run))
     ["READ", run, step] => :read(parse_name(run), parse_step(step))
     ["KNOWN", run] => :known(parse_name(run))
     ["STATUS", run] => :status(parse_name(run))
@@ -50,8 +52,8 @@ pub fn parse(line: Str, rows: [Text]) -> Request {
 }
 
 fn is_command(word: Str) -> Bool {
-  word is "LOAD" | "START" | "BRANCH" | "ACK" | "NEXT" | "READ" | "KNOWN" | "STATUS" | "FORECASTS"
-    | "HISTORY" | "RUNS"
+  word is "LOAD" | "START" | "BRANCH" | "ACK" | "NEXT" | "FINISH" | "READ" | "KNOWN" | "STATUS"
+    | "FORECASTS" | "HISTORY" | "RUNS"
 }
 
 // Returns the figures in order of series and period.

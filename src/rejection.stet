@@ -18,6 +18,7 @@ pub table Rejection | explanation: Str {
   published         | "the run already has a figure for a period that you forecast"
   unacknowledged    | "the run's current step has to be acknowledged first"
   end               | "the archive has no later release"
+  finished          | "the run has finished forecasting"
   deep              | "a branch can have steps from at most 1,000 other runs"
   full              | "the server has no room for that"
 }

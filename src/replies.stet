@@ -29,6 +29,7 @@ pub fn step_words(number: Size, step: Step) -> Text {
   event = match step.event {
     :start => "start"
     :release(name) => "release:{name}"
+    :finish => "finish"
   }
 
   "step={number} date={step.view.date()} event={event}"

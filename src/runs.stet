@@ -9,7 +9,7 @@ import ./rejection { Rejection }
 const max_runs = 100_000
 const max_depth = 1_000
 
-pub type Event = start | release(Name)
+pub type Event = start | release(Name) | finish
 
 // One delivery to a run. Step 0 is what was known on the day that it started. A step never changes,
 // so it's here that the forecasts for the step before it are locked.
@@ -84,7 +84,8 @@ pub fn Runs.acknowledge(
   if number > run.step { fail Rejection.ahead }
   if number < run.step { fail Rejection.locked }
 
-  view = @step(name, number).view
+  Step { event, view, .. } = @step(name, number)
+  if event is :finish { fail Rejection.finished }
   if forecasts.any(
     forecast => archive.first_value(view, forecast.series, forecast.period) is not none
   ) {
@@ -100,11 +101,33 @@ pub fn Runs.advance(edit self, name: Name, number: Size, archive: Archive) {
   run = @run(name)
   if number > run.step { fail Rejection.ahead }
   if number < run.step { return }
-  if run.pending.is_empty() { fail Rejection.unacknowledged }
 
-  (view, release) = archive.next_view(@step(name, number).view) else fail Rejection.end
-  @steps.insert((name, number + 1), Step { event: :release(release), view, earned_by: run.pending })
-  @runs.put(name, Run { ..run, step: number + 1, pending: [] })
+  current = @step(name, number)
+  if current.event is :finish { fail Rejection.finished }
+  if run.pending.is_empty() { fail Rejection.unacknowledged }
+  (view, release) = archive.next_view(current.view) else fail Rejection.end
+  @add_step(name, :release(release), view)
+}
+
+// Ends a run's forecasting, and moves it to the end of the archive, where it can be scored against
+// final figures. A finished run can be finished again, to take in what's been loaded since.
+pub fn Runs.finish(edit self, name: Name, archive: Archive) {
+  run = @run(name)
+  current = @step(name, run.step)
+  view = archive.final_view(current.view)
+  if current.event is :finish {
+    if view == current.view { return }
+  } else if run.pending.is_empty() {
+    fail Rejection.unacknowledged
+  }
+
+  @add_step(name, :finish, view)
+}
+
+fn Runs.add_step(edit self, name: Name, event: Event, view: View) {
+  run = @run(name)
+  @steps.insert((name, run.step + 1), Step { event, view, earned_by: run.pending })
+  @runs.put(name, Run { ..run, step: run.step + 1, pending: [] })
 }
 
 fn Runs.check_can_add(self, name: Name) {
