@@ -117,6 +117,18 @@ pub fn Archive.first_value(self, view: View, series: Name, period: Period) -> Va
   none
 }
 
+// Returns the value that was last published for a period, out of those in the view.
+pub fn Archive.latest_value(self, view: View, series: Name, period: Period) -> Value? {
+  for row in @figures.all()
+      .from((series, period))
+      .through((series, period, view.through))
+      .reversed() {
+    if view.has(row.key().2) { return row.value() }
+  }
+
+  none
+}
+
 // Returns a release's figures, apart from those that a later release in the view has revised.
 pub fn Archive.standing_figures(self, view: View, stamp: Stamp) -> List<Vintage> {
   if not view.has(stamp) { return [] }

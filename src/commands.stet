@@ -44,6 +44,8 @@ pub fn respond(edit connection: listener.Connection, request: Request) {
       forecasts = database.state().runs.forecasts(run, step)
       connection.send(replies.forecast_rows(forecasts) + replies.ok("forecasts={forecasts.size}"))
     }
+    :score(run) =>
+      send_report(edit connection, state => replies.score(state.runs, run, state.archive))
     :history(run) => send_report(edit connection, state => replies.history(state.runs, run))
     :runs => send_report(edit connection, state => replies.all_runs(state.runs))
   }

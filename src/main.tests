@@ -322,3 +322,38 @@ test "finishing a run that started after the last release doesn't move its date 
     expect ask("FINISH a") == "OK step=1 date=2029-01-01 event=finish forecasts=0"
   })
 }
+
+// ## Scoring
+
+test "a run is scored on the figures that it has received, and on final ones once it's finished" {
+  with_server(() => {
+    start_island_run()
+    expect ack("a 0", "arrivals 2024-02 1030\ncpi 2024-02 0.5") == "OK forecasts=2"
+    expect ask("SCORE a") == "OK step=0 date=2024-03-01 event=start scored=0 waiting=2"
+
+    expect ask("NEXT a 0") == february
+    expect ack("a 1", "arrivals 2024-03 1160\ngdp 2030 1") == "OK forecasts=2"
+    expect ask("SCORE a") == """
+      arrivals first n=1 bias=30 mae=30 rmse=30
+      arrivals latest n=1 bias=30 mae=30 rmse=30
+      OK step=1 date=2024-03-10 event=release:feb scored=1 waiting=3
+      """
+
+    _ = ask("FINISH a")
+    expect ask("SCORE a") == """
+      arrivals first n=2 bias=-5 mae=35 rmse=35.355339
+      arrivals final n=2 bias=25 mae=35 rmse=43.011626
+      cpi first n=1 bias=0.75 mae=0.75 rmse=0.75
+      cpi final n=1 bias=0.75 mae=0.75 rmse=0.75
+      OK step=2 date=2024-12-01 event=finish scored=3 waiting=1
+      """
+
+    // A branch is scored on the forecasts that it inherits, but not on its parent's later figures.
+    _ = ask("BRANCH b a 1")
+    expect ask("SCORE b") == """
+      arrivals first n=1 bias=30 mae=30 rmse=30
+      arrivals latest n=1 bias=30 mae=30 rmse=30
+      OK step=1 date=2024-03-10 event=release:feb scored=1 waiting=1
+      """
+  })
+}

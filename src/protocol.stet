@@ -18,6 +18,7 @@ pub type Request =
   | known(run: Name)
   | status(run: Name)
   | forecasts(run: Name, step: Size)
+  | score(run: Name)
   | history(run: Name)
   | runs
 
@@ -44,6 +45,7 @@ pub fn parse(line: Str, rows: [Text]) -> Request {
     ["KNOWN", run] => :known(parse_name(run))
     ["STATUS", run] => :status(parse_name(run))
     ["FORECASTS", run, step] => :forecasts(parse_name(run), parse_step(step))
+    ["SCORE", run] => :score(parse_name(run))
     ["HISTORY", run] => :history(parse_name(run))
     ["RUNS"] => :runs
     [word, ..] if is_command(word) => fail Rejection.arguments
@@ -53,7 +55,7 @@ pub fn parse(line: Str, rows: [Text]) -> Request {
 
 fn is_command(word: Str) -> Bool {
   word is "LOAD" | "START" | "BRANCH" | "ACK" | "NEXT" | "FINISH" | "READ" | "KNOWN" | "STATUS"
-    | "FORECASTS" | "HISTORY" | "RUNS"
+    | "FORECASTS" | "SCORE" | "HISTORY" | "RUNS"
 }
 
 // Returns the figures in order of series and period.

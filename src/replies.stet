@@ -1,9 +1,11 @@
 // The text of replies. A reply is any number of rows, and then a line that begins with OK or ERR.
 import error
-import ./archive { Vintage }
+import ./accuracy { Errors }
+import ./archive { Archive, Vintage }
 import ./figures { Figure, Name, Number }
 import ./rejection { Rejection }
 import ./runs { Runs, Step }
+import ./scores
 
 pub fn ok(details: Str) -> Text { "OK {details}\n" }
 
@@ -48,6 +50,30 @@ pub fn history(runs: Runs, name: Name) -> Text {
   for number in 0..=last { rows.add("{progress_words(runs, name, number)}\n") }
 
   rows + ok("steps={last + 1}")
+}
+
+pub fn score(runs: Runs, name: Name, archive: Archive) -> Text {
+  number = runs.run(name).step
+  step = runs.step(name, number)
+  total = scores.score(runs, name, archive)
+
+  // Until a run has finished, the latest figures that it has may yet be revised.
+  latest = if step.event is :finish { "final" } else { "latest" }
+  var rows = ""
+  for (series, errors) in total.by_series.pairs() {
+    rows.add("{series} first {accuracy_words(errors.first)}\n")
+    rows.add("{series} {latest} {accuracy_words(errors.latest)}\n")
+  }
+
+  rows + ok("{step_words(number, step)} scored={total.scored} waiting={total.waiting}")
+}
+
+fn accuracy_words(errors: Errors) -> Text {
+  accuracy = errors.accuracy()
+  bias = number_word(accuracy.mean_error)
+  mae = number_word(accuracy.mean_absolute_error)
+  rmse = number_word(accuracy.root_mean_square_error)
+  "n={errors.count} bias={bias} mae={mae} rmse={rmse}"
 }
 
 fn status_words(runs: Runs, name: Name) -> Text {
