@@ -1,6 +1,8 @@
 // These tests run the real main on a simulated network, disk and clock.
+import random
 import tasks
 import server/scenarios { power_loss, start, write_bytes }
+import ./model { Action, Model, Row }
 
 with scenarios
 
@@ -356,4 +358,66 @@ test "a run is scored on the figures that it has received, and on final ones onc
       OK step=1 date=2024-03-10 event=release:feb scored=1 waiting=1
       """
   })
+}
+
+// ## Against the model
+
+// Periods near the month `near` are chosen, so that releases revise each other and meet forecasts.
+fn random_rows(edit rng: random.Rng, near: Int) -> List<Row> {
+  var rows = List<Row>()
+  for series in [["arrivals"][..], ["cpi"][..], ["arrivals", "cpi"][..]][rng.below(3)] {
+    first = near + rng.below(3)
+    for month in first..=first + rng.below(2) {
+      rows.push(Row { series, period: "2023-{month.zero_pad(2)}", value: rng.below(20) - 5 })
+    }
+  }
+
+  rows
+}
+
+fn random_load(edit rng: random.Rng) -> Action {
+  day = 1 + rng.below(9)
+  :load("2024-01-0{day}", "release-{rng.below(3)}", random_rows(edit rng, day))
+}
+
+// Most of these are for a run's current step, so that runs get somewhere.
+fn random_actions(edit rng: random.Rng, plain: Model) -> List<Action> {
+  run = "run-{rng.below(3)}"
+  other = "run-{rng.below(3)}"
+  any_step = rng.below(plain.last_step(run) + 2)
+  number = if rng.below(5) == 0 { any_step } else { plain.last_step(run) }
+  acknowledge = Action.ack(run, number, random_rows(edit rng, 4 + rng.below(6)))
+  match rng.below(30) {
+    0..=3 => [random_load(edit rng)]
+    4 => [:start(run, "2024-01-0{1 + rng.below(5)}")]
+    5..=7 => [:branch(other, run, any_step)]
+    8 => [acknowledge, :finish(run), :score(run)]
+    9 => [acknowledge]
+    10 => [:next(run, number)]
+    11..=16 => [:read(run, any_step), :forecasts(run, any_step), :known(run), :score(run)]
+    else => [acknowledge, :next(run, number)]
+  }
+}
+
+test "the server agrees with a plain model, and no row is dated after its run" {
+  set_time_limit(120s)
+  var rng = random.new(each(0..40)), plain = Model.new()
+  with_server(() => {
+    var actions = List.filled_by(6, _ => random_load(edit rng))
+    actions.push(:start("run-0", "2024-01-02"))
+    for _ in 0..80 {
+      for action in actions {
+        reply = ask(action.request())
+        expect reply == plain.reply(action)
+        expect has_no_later_row(reply)
+      }
+
+      actions = random_actions(edit rng, plain)
+    }
+  })
+}
+
+fn has_no_later_row(reply: Str) -> Bool {
+  today = (reply.cut_text(" date=").1 else return true).first_bytes(10)
+  reply.words().all(word => not word.starts_with("2024-") or word <= today)
 }

@@ -1,0 +1,205 @@
+// A slow, plain version of the server, which shares no code with it. Each step keeps its own list
+// of the releases that the run has had, and a branch is a copy.
+
+pub data Row { series: Text, period: Text, value: Int }
+
+pub type Action =
+  | load(date: Text, name: Text, rows: List<Row>)
+  | start(run: Text, date: Text)
+  | branch(run: Text, parent: Text, step: Size)
+  | ack(run: Text, step: Size, rows: List<Row>)
+  | next(run: Text, step: Size)
+  | finish(run: Text)
+  | read(run: Text, step: Size)
+  | forecasts(run: Text, step: Size)
+  | known(run: Text)
+  | score(run: Text)
+
+pub fn Action.request(self) -> Text {
+  match self {
+    :load(date, name, rows) => "LOAD {date} {name}\n{lines(rows)}END"
+    :start(run, date) => "START {run} {date}"
+    :branch(run, parent, step) => "BRANCH {run} {parent} {step}"
+    :ack(run, step, rows) => "ACK {run} {step}\n{lines(rows)}END"
+    :next(run, step) => "NEXT {run} {step}"
+    :finish(run) => "FINISH {run}"
+    :read(run, step) => "READ {run} {step}"
+    :forecasts(run, step) => "FORECASTS {run} {step}"
+    :known(run) => "KNOWN {run}"
+    :score(run) => "SCORE {run}"
+  }
+}
+
+fn lines(rows: [Row]) -> Text {
+  rows.map(row => "{row.series} {row.period} {row.value}\n").join("")
+}
+
+data Release { date: Text, name: Text, rows: List<Row> }
+data Step { date: Text, event: Text, had: List<Release>, forecasts: List<Row> = [] }
+data Run { steps: List<Step>, parent: Text = "" }
+data Refused { code: Text }
+
+// The releases are in order of date, and then of loading.
+pub type Model { releases: List<Release> = [], runs: Map<Text, Run> = Map() }
+
+pub fn Model.new() -> Model { Model {} }
+
+pub fn Model.last_step(self, run: Str) -> Size { (@runs.get(run)?.steps.size else 1) - 1 }
+
+// Returns the reply that the server should give. An action's rows have to be sorted.
+pub fn Model.reply(edit self, action: Action) -> Text {
+  @apply(action) catch refused { "ERR {refused.code}" }
+}
+
+fn Model.apply(edit self, action: Action) -> Text {
+  match action {
+    :load(date, name, rows) => @load(Release { date, name, rows })
+    :start(run, date) => {
+      had = @releases.filter(release => release.date <= date)
+      @add(run, Run { steps: [Step { date, event: "start", had }] })
+    }
+    :branch(run, parent, number) => {
+      var steps = @steps_through(parent, number)
+      steps[number].forecasts = []
+      @add(run, Run { steps, parent: " parent={parent}:{number}" })
+    }
+    :ack(run, number, rows) => @ack(run, number, rows)
+    :next(run, number) => @next(run, number)
+    :finish(run) => @finish(run)
+    :read(run, number) => @read(run, number)
+    :forecasts(run, number) => {
+      rows = @step(run, number).forecasts
+      "{lines(rows)}OK forecasts={rows.size}"
+    }
+    :known(run) => @known(run)
+    :score(run) => @score(run)
+  }
+}
+
+fn refuse_if(condition: Bool, code: Str) {
+  if condition { fail Refused { code } }
+}
+
+fn Model.steps_through(self, run: Str, number: Size) -> List<Step> {
+  found = @runs.get(run) else fail Refused { code: "missing" }
+  refuse_if(number >= found.steps.size, "ahead")
+  copy found.steps[..number + 1]
+}
+
+fn Model.step(self, run: Str, number: Size) -> Step { @steps_through(run, number)[number] }
+
+fn Model.run(edit self, run: Str) -> edit Run {
+  edit found = @runs.get(run) else panic("the caller has checked")
+  found
+}
+
+fn Model.load(edit self, release: Release) -> Text {
+  if @releases.has(release) { return "OK unchanged" }
+  refuse_if(@releases.any(it => it.date == release.date and it.name == release.name), "conflict")
+  @releases.insert(@releases.count(it => it.date <= release.date), release)
+  "OK loaded"
+}
+
+fn Model.add(edit self, name: Str, run: Run) -> Text {
+  refuse_if(@runs.has(name), "exists")
+  @runs[name] = run
+  @known(name)
+}
+
+fn Model.ack(edit self, run: Str, number: Size, rows: List<Row>) -> Text {
+  step = @step(run, number)
+  refuse_if(number < @last_step(run), "locked")
+  refuse_if(step.event == "finish", "finished")
+  refuse_if(rows.any(row => not values(step.had, row).is_empty()), "published")
+  @run(run).steps[number].forecasts = rows
+  "OK forecasts={rows.size}"
+}
+
+fn Model.next(edit self, run: Str, number: Size) -> Text {
+  step = @step(run, number)
+  if number == @last_step(run) {
+    refuse_if(step.event == "finish", "finished")
+    refuse_if(step.forecasts.is_empty(), "unacknowledged")
+
+    // The next release is the first that isn't dated before the run, or ahead of one that it's had.
+    passed = @releases.find_last_where(it => it.date < step.date or step.had.has(it)) else -1
+    release = @releases.get(passed + 1) else fail Refused { code: "end" }
+    had = copy @releases[..passed + 2]
+    @run(run).steps.push(Step { date: release.date, event: "release:{release.name}", had })
+  }
+
+  @read(run, number + 1)
+}
+
+fn Model.finish(edit self, run: Str) -> Text {
+  step = @step(run, @last_step(run))
+  refuse_if(step.event != "finish" and step.forecasts.is_empty(), "unacknowledged")
+  if step.event != "finish" or step.had != @releases {
+    date = @releases.last_where(it => it.date > step.date)?.date else step.date
+    last = Step { date, event: "finish", had: @releases }
+    @run(run).steps.push(last)
+  }
+
+  "{@place(run, @last_step(run))} forecasts=0{@run(run).parent}"
+}
+
+fn Model.place(self, run: Str, number: Size) -> Text {
+  step = @step(run, number)
+  "OK step={number} date={step.date} event={step.event}"
+}
+
+fn Model.known(self, run: Str) -> Text {
+  number = @last_step(run)
+  figure_lines(@step(run, number).had, []) + @place(run, number)
+}
+
+fn Model.read(self, run: Str, number: Size) -> Text {
+  had = @step(run, number).had
+  before: List<Release> = if number == 0 { [] } else { @step(run, number - 1).had }
+  figure_lines(had, before) + @place(run, number)
+}
+
+fn figure_lines(had: [Release], before: [Release]) -> Text {
+  var text = ""
+  for index, release in had {
+    for row in release.rows {
+      if before.has(release) or not values(had[index + 1..], row).is_empty() { continue }
+      text.add("{row.series} {row.period} {row.value} {release.date}\n")
+    }
+  }
+
+  text
+}
+
+// Returns each value that the releases gave for a row's series and period.
+fn values(releases: [Release], row: Row) -> List<Int> {
+  rows = releases.flat_map(release => release.rows)
+  rows.filter(it => it.series == row.series and it.period == row.period).map(it => it.value)
+}
+
+fn Model.score(self, run: Str) -> Text {
+  number = @last_step(run)
+  Step { had, event, .. } = @step(run, number)
+  forecasts = @steps_through(run, number).flat_map(step => step.forecasts)
+  scored = forecasts.filter(row => not values(had, row).is_empty())
+  var text = ""
+  for series in Set.of(scored.map(row => row.series)).keys().sorted() {
+    rows = scored.filter(row => row.series == series)
+    first = rows.map(row => row.value - values(had, row)[0])
+    last = rows.map(row => row.value - values(had, row).reversed()[0])
+    text.add("{series} first {measures(first)}\n")
+    text.add("{series} {if event == "finish" { "final" } else { "latest" }} {measures(last)}\n")
+  }
+
+  "{text}{@place(run, number)} scored={scored.size} waiting={forecasts.size - scored.size}"
+}
+
+fn measures(errors: [Int]) -> Text {
+  count = F64(errors.size)
+  bias = F64(errors.sum()) / count
+  mae = F64(errors.sum(error => error.abs())) / count
+  rmse = (F64(errors.sum(error => error * error)) / count).sqrt()
+  "n={errors.size} bias={rounded(bias)} mae={rounded(mae)} rmse={rounded(rmse)}"
+}
+
+fn rounded(number: F64) -> Text { number.to_fixed(6).without_trailing_zeros() }
