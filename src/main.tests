@@ -1,7 +1,7 @@
 // These tests run the real main on a simulated network, disk and clock.
 import random
 import tasks
-import server/scenarios { power_loss, start, write_bytes }
+import server/scenarios { power_loss, send_sigterm, set_disk_fault, start, wait, write_bytes }
 import ./model { Action, Model, Row }
 
 with scenarios
@@ -357,6 +357,88 @@ test "a run is scored on the figures that it has received, and on final ones onc
       arrivals latest n=1 bias=30 mae=30 rmse=30
       OK step=1 date=2024-03-10 event=release:feb scored=1 waiting=1
       """
+  })
+}
+
+// ## Failures
+
+test "a release isn't delivered while the forecasts can't be locked on disk" {
+  with_server(() => {
+    start_island_run()
+    expect ack("a 0", "gdp 2030 1") == "OK forecasts=1"
+    set_disk_fault(:full)
+    reply = write_bytes("writer", "NEXT a 0\nSTATUS a\n", 10s)
+    expect reply.bytes().starts_with("ERR unsaved ") and reply.is_closed()
+    expect not reply.bytes().contains("OK")
+    expect ask("READ a 1") == "ERR ahead"
+
+    set_disk_fault(:ok)
+    expect ask("NEXT a 0") == february
+  })
+}
+
+test "another client can't read a step that's still being saved, and a shutdown waits for it" {
+  with_server(() => {
+    start_island_run()
+    expect ack("a 0", "gdp 2030 1") == "OK forecasts=1"
+    set_disk_fault(:slow(1s))
+    (reply, _) = tasks.all(
+      () => ask("NEXT a 0"),
+      () => {
+        wait(100ms)
+        expect ask_on("reader", "READ a 1") == "ERR ahead"
+        send_sigterm()
+      },
+    )
+    expect reply == february
+  })
+}
+
+// These run many times, each with a different fault inside `simulate`: a crash, a power loss, a
+// full disk or a failed sync, at each write and sync in turn.
+test "whatever fails, a client that has seen a release can't change its forecast" {
+  with_server(() => {
+    start_island_run()
+    expect ack("a 0", "arrivals 2024-02 980") == "OK forecasts=1"
+    reply = simulate(() => ask("NEXT a 0"))
+
+    change = ask_on("after", "ACK a 0\narrivals 2024-02 1000\nEND")
+    expect change == "ERR locked" or (change == "OK forecasts=1" and not reply.contains("arrivals"))
+    expect not (reply == "ERR unsaved" and change == "ERR locked")
+    expect ask_on("after", "NEXT a 0") == february
+
+    power_loss()
+    start([])
+    kept = if change == "ERR locked" { 980 } else { 1000 }
+    expect ask_on("later", "FORECASTS a 0") == "arrivals 2024-02 {kept}\nOK forecasts=1"
+    expect ask_on("later", "READ a 1") == february
+  })
+}
+
+test "whatever fails, a release is loaded whole or not at all, and a confirmed one is kept" {
+  with_server(() => {
+    reply = simulate(() => load("2024-02-10 jan", "arrivals 2024-01 900\ncpi 2024-01 1"))
+
+    known = ask_on("after", "START a 2024-03-01")
+    nothing = "OK step=0 date=2024-03-01 event=start"
+    whole = "arrivals 2024-01 900 2024-02-10\ncpi 2024-01 1 2024-02-10\n{nothing}"
+    expect known == whole or (known == nothing and reply != "OK loaded")
+  })
+}
+
+test "runs, branches and pending forecasts are as they were after a power failure" {
+  with_server(() => {
+    start_island_run()
+    expect step("a 0", "arrivals 2024-02 980") == february
+    _ = ask("BRANCH b a 1")
+    for run in ["a", "b"] { expect ack("{run} 1", "{run} 2024 1") == "OK forecasts=1" }
+    _ = ask("FINISH a")
+    questions = ["RUNS", "HISTORY b", "READ b 0", "KNOWN b", "FORECASTS b 1", "SCORE a", "SCORE b"]
+    before = questions.map(question => ask(question))
+
+    power_loss()
+    start([])
+    expect questions.map(question => ask_on("after", question)) == before
   })
 }
 
