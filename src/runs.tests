@@ -20,3 +20,14 @@ test "branches can be nested until one has steps from 1,000 other runs" {
   runs.branch("sibling", "run-1000", 999)
   expect runs.run("sibling").step == 999
 }
+
+test "there can be 100,000 runs, and no more" {
+  set_time_limit(120s)
+  date = time.Date { year: 2024, month: 1, day: 1 }
+  releases = Archive.new()
+  var runs = Runs.new()
+  for number in 0..100_000 { runs.start("run-{number}", date, releases) }
+
+  expect runs.start("another", date, releases) fails :full
+  expect runs.branch("another", "run-0", 0) fails :full
+}

@@ -1,0 +1,84 @@
+// Runs the built server on the largest requests, with many clients at once. The test runner starts
+// this in an empty folder, with the program's path in PROGRAM and a free port in PORT.
+import exec
+import net
+import settings
+import tasks
+import server/listener
+
+const release_count = 30
+const release_size = 10_000
+const forecast_count = 1_000
+const client_count = 20
+
+fn check(condition: Bool, what: Str) {
+  if condition { return }
+  Console.print("failed: {what}")
+  panic("a check failed")
+}
+
+// Returns the lines of the reply, of which the last begins with OK or ERR.
+fn ask(edit connection: listener.Connection, request: Str) -> List<Text> {
+  connection.send("{request}\n")
+  var lines = List<Text>()
+  loop {
+    line = connection.read_line(1_000).utf8_lossy()
+    lines.push(line)
+    if line.starts_with("OK") or line.starts_with("ERR") { return lines }
+  }
+}
+
+// Rows for as many series, each with a name of the greatest length.
+fn rows(count: Size, period: Int, value: Str) -> Text {
+  List.filled_by(count, index => "{index.zero_pad(64)} {period} {value}\n").join("") + "END"
+}
+
+fn load_all(port: net.Port) {
+  socket = net.connect("127.0.0.1", port)
+  var connection = listener.wrap_outgoing(socket.id(), 2m)
+  for year in 2000..2000 + release_count {
+    request = "LOAD {year + 1}-01-15 annual\n{rows(release_size, year, "-1000000000000")}"
+    check(ask(edit connection, request) == ["OK loaded"], "loading {year}")
+  }
+
+  everything = ask(edit connection, "START late 2100-01-01")
+  check(everything.size == release_count * release_size + 1, "starting after every release")
+}
+
+// Forecasts the first five years with the largest possible error.
+fn replay(port: net.Port, run: Str) {
+  socket = net.connect("127.0.0.1", port)
+  var connection = listener.wrap_outgoing(socket.id(), 2m)
+  check(ask(edit connection, "START {run} 2000-06-01").size == 1, "starting")
+  for step in 0..5 {
+    request = "ACK {run} {step}\n{rows(forecast_count, 2000 + step, "1000000000000")}"
+    check(ask(edit connection, request) == ["OK forecasts={forecast_count}"], "acknowledging")
+    check(ask(edit connection, "NEXT {run} {step}").size == release_size + 1, "stepping")
+  }
+
+  score = ask(edit connection, "SCORE {run}")
+  measures = "n=5 bias=2000000000000 mae=2000000000000 rmse=2000000000000"
+  check(score.count(line => line.ends_with(measures)) == 2 * forecast_count, "scoring")
+}
+
+fn check_too_long(port: net.Port, request: Str) {
+  socket = net.connect("127.0.0.1", port)
+  var connection = listener.wrap_outgoing(socket.id(), 2m)
+  check(ask(edit connection, request)[0].starts_with("ERR long "), "one row too many")
+}
+
+fn main() {
+  program = Env.get("PROGRAM") else panic("PROGRAM isn't set")
+  port = settings.port("PORT") else panic("PORT isn't set")
+  command = exec.any_program(program, ["--port", "{port}"])
+  :started(server) = exec.start(command, exec.Start { output: :pipe, error: :inherit })
+    else panic("the server didn't start")
+  if Exec.stream(server, :output)?.next() is none { panic("the server didn't start") }
+
+  load_all(port)
+  _ = tasks.map_index(client_count, index => replay(port, "run-{index}"))
+  check_too_long(port, "LOAD 2050-01-01 big\n{rows(release_size + 1, 2049, "1")}")
+  check_too_long(port, "ACK run-0 5\n{rows(forecast_count + 1, 2049, "1")}")
+
+  check(exec.stop(server, :term, 10s) is :exited(0), "stopping")
+}
