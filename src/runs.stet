@@ -22,7 +22,7 @@ pub data Run {
   lineage: Lineage = Lineage.new(),
   step: Size = 0,
   pending: List<Figure> = [],  // The forecasts for that step, which can still be replaced.
-}
+} where lineage.ends_by(step)
 
 pub type Runs {
   runs: store.Table<Name, Run> = store.Table(),
@@ -31,7 +31,39 @@ pub type Runs {
 
 pub Runs is store.Tables
 
+// The step that a run has received under a number, if it has.
+pub spec fn Runs.received(self, name: Name, number: Size) -> Step? {
+  run = @runs.row(name) else return none
+  if number > run.step { none } else { @steps.row((run.lineage.owner(name, number), number)) }
+}
+
+// Whether every run still has each step that it had, including the forecasts that earned it.
+pub spec fn Runs.keeps_history(self, before: Runs) -> Bool {
+  every name: Name {
+    every number: Size {
+      if before.received(name, number) is some(step) { @received(name, number) == some(step) }
+    }
+  }
+}
+
 pub fn Runs.new() -> Runs { Runs {} }
+
+// Whether each run that moved took one step, which locked the forecasts that it had given. Only a
+// finished run can move without any, and then it's still finished.
+pub spec fn Runs.earns_each_step(self, before: Runs) -> Bool {
+  every name: Name {
+    if before.runs.row(name) is some(was)
+        and @runs.row(name) is some(run)
+        and run.step != was.step {
+      was_finished = before.received(name, was.step)?.event == :finish
+      run.step == was.step + 1
+        and @received(name, run.step) is some(step)
+        and step.earned_by == was.pending
+        and run.pending.is_empty()
+        and if was_finished { step.event is :finish } else { not was.pending.is_empty() }
+    }
+  }
+}
 
 // ## Reading
 
@@ -40,6 +72,12 @@ pub fn Runs.names(self) -> List<Name> { @runs.all().keys() }
 pub fn Runs.run(self, name: Name) -> Run { @runs.get(name) else fail Rejection.missing }
 
 pub fn Runs.step(self, name: Name, number: Size) -> Step {
+  claim if succeeds {
+    @received(name, number) == some(result)
+  } else {
+    @received(name, number) is none
+  }
+
   run = @run(name)
   if number > run.step { fail Rejection.ahead }
   @steps.get((run.lineage.owner(name, number), number))
@@ -48,6 +86,12 @@ pub fn Runs.step(self, name: Name, number: Size) -> Step {
 
 // Returns the forecasts with which a step was acknowledged.
 pub fn Runs.forecasts(self, name: Name, number: Size) -> List<Figure> {
+  claim every next: Size {
+    if next == number + 1 and @received(name, next) is some(step) {
+      succeeds and result == step.earned_by
+    }
+  }
+
   run = @run(name)
   if number > run.step { fail Rejection.ahead }
   if number == run.step { run.pending } else { @step(name, number + 1).earned_by }
@@ -63,6 +107,13 @@ pub fn Runs.start(edit self, name: Name, date: time.Date, archive: Archive) {
 
 // Adds a run that has just received one of the parent's steps, and has yet to acknowledge it.
 pub fn Runs.branch(edit self, name: Name, parent: Name, number: Size) {
+  // **Branches.** A branch has its parent's steps up to the branching point, and no others.
+  claim if succeeds {
+    every each: Size {
+      @received(name, each) == if each <= number { (old self).received(parent, each) } else { none }
+    }
+  }
+
   source = @run(parent)
   if number > source.step { fail Rejection.ahead }
   @check_can_add(name)
