@@ -8,14 +8,20 @@ const max_releases = 100_000
 
 // A release's place in the order of publication. Serial numbers count from 1 in the order of
 // loading, which also settles the order of the releases of one day.
-pub data Stamp { date: time.Date, serial: Size }
+pub data Stamp { day: time.DayNumber, serial: Size }
 pub Stamp is Ordered
+
+fn Stamp.date(self) -> time.Date {
+  claim result.day_number() == @day by { time.date_round_trip_from_day(@day) }
+
+  time.Date.from_day_number(@day)
+}
 
 // What a run can see of the archive: the releases up to a place in the order of publication, out of
 // the first `loaded` to be loaded. So what's in a view never changes, whatever is loaded later.
 pub data View { through: Stamp, loaded: Size }
 
-pub fn View.date(self) -> time.Date { @through.date }
+pub fn View.date(self) -> time.Date { @through.date() }
 
 fn View.has(self, stamp: Stamp) -> Bool { stamp <= @through and stamp.serial <= @loaded }
 
@@ -23,21 +29,21 @@ fn View.has(self, stamp: Stamp) -> Bool { stamp <= @through and stamp.serial <= 
 pub data Vintage { figure: Figure, published: time.Date }
 
 data Release { name: Name }
-data ReleaseIndexes { title: store.Index<(time.Date, Name)>, serial: store.Index<Size> }
+data ReleaseIndexes { title: store.Index<(time.DayNumber, Name)>, serial: store.Index<Size> }
 
 ReleaseIndexes is store.Indexes<Stamp, Release> {
   fn add_keys(edit self, stamp: Stamp, release: Release) {
-    @title.add_unique((stamp.date, release.name))
+    @title.add_unique((stamp.day, release.name))
     @serial.add_unique(stamp.serial)
   }
 }
 
 // A period's first figure and its revisions are next to each other, in the order of publication.
 type FigureKey = (Name, Period, Stamp)
-data FigureIndexes { release: store.Index<Size> }
+data FigureIndexes { release: store.Index<Stamp> }
 
 FigureIndexes is store.Indexes<FigureKey, Value> {
-  fn add_keys(edit self, key: FigureKey, _value: Value) { @release.add(key.2.serial) }
+  fn add_keys(edit self, key: FigureKey, _value: Value) { @release.add(key.2) }
 }
 
 pub type Archive {
@@ -49,18 +55,38 @@ pub Archive is store.Tables
 
 pub fn Archive.new() -> Archive { Archive {} }
 
+// Whether some release that's dated no later than `date` gave this value for the period.
+pub spec fn Archive.had_published(
+  self,
+  date: time.Date,
+  series: Name,
+  period: Period,
+  value: Value,
+) -> Bool {
+  any stamp: Stamp {
+    stamp.day <= date.day_number() and @figures.row((series, period, stamp)) == some(value)
+  }
+}
+
+// Whether every release and figure that was in the archive is still there, unchanged.
+pub fn Archive.only_adds_to(self, before: Archive) -> Bool {
+  @releases.all_old_rows(before.releases, _ => false)
+    and @figures.all_old_rows(before.figures, _ => false)
+}
+
 // ## Loading
 
 // Adds a release, whose figures are in order of series and period. Returns false if it's there
 // already, so that a file of releases can be sent again after a lost reply.
 pub fn Archive.load(edit self, date: time.Date, name: Name, figures: [Figure]) -> Bool {
-  if @releases.find(it => it.title, (date, name)) is some((stamp, _)) {
+  day = date.day_number()
+  if @releases.find(it => it.title, (day, name)) is some((stamp, _)) {
     if @figures_of(stamp) != figures { fail Rejection.conflict }
     return false
   }
 
   if @releases.size() >= max_releases { fail Rejection.full }
-  stamp = Stamp { date, serial: @releases.size() + 1 }
+  stamp = Stamp { day, serial: @releases.size() + 1 }
   @releases.insert(stamp, Release { name })
   for figure in figures {
     @figures.insert((figure.series, figure.period, stamp), figure.value)
@@ -70,7 +96,11 @@ pub fn Archive.load(edit self, date: time.Date, name: Name, figures: [Figure]) -
 }
 
 fn Archive.figures_of(self, stamp: Stamp) -> List<Figure> {
-  rows = @figures.all_with_key(it => it.release, stamp.serial).to_list()
+  claim every figure in result {
+    @figures.row((figure.series, figure.period, stamp)) == some(figure.value)
+  }
+
+  rows = @figures.all_with_key(it => it.release, stamp).to_list()
   rows.map(((key, value)) => Figure { series: key.0, period: key.1, value })
 }
 
@@ -78,20 +108,35 @@ fn Archive.figures_of(self, stamp: Stamp) -> List<Figure> {
 
 // Returns a view of all that had been published by the end of a day.
 pub fn Archive.view_on(self, date: time.Date) -> View {
+  claim result.date() == date by { time.epoch_day_round_trip(date) }
+
   loaded = @releases.size()
-  View { through: Stamp { date, serial: loaded }, loaded }
+  View { through: Stamp { day: date.day_number(), serial: loaded }, loaded }
 }
 
 // Returns the view that ends with the first release after this one's, and that release's name.
 pub fn Archive.next_view(self, view: View) -> (View, Name)? {
-  [(stamp, release)] = @releases.all().after(view.through).limit(1).to_list() else return none
-  (View { through: stamp, loaded: @releases.size() }, release.name)
+  // No release is skipped.
+  claim every stamp: Stamp {
+    if @releases.row(stamp) is not none and stamp > view.through {
+      result is some((next, _)) and next.through <= stamp
+    }
+  }
+
+  claim if result is some((next, _)) { next.through > view.through }
+
+  var later = @releases.all().after(view.through)
+  row = try later.next()
+  (View { through: row.key(), loaded: @releases.size() }, row.value().name)
 }
 
 // Returns a view of every release, whose date is no earlier than this one's.
 pub fn Archive.final_view(self, view: View) -> View {
-  later = @releases.all().after(view.through).reversed().limit(1).keys()
-  View { through: later.first() else view.through, loaded: @releases.size() }
+  claim result.through >= view.through
+
+  var newest_first = @releases.all().reversed()
+  last = newest_first.next()?.key() else view.through
+  View { through: if last > view.through { last } else { view.through }, loaded: @releases.size() }
 }
 
 // ## Reading through a view
@@ -110,7 +155,9 @@ pub fn Archive.releases_in(self, view: View, since: View?) -> List<Stamp> {
 
 // Returns the value that was first published for a period, if the view has it.
 pub fn Archive.first_value(self, view: View, series: Name, period: Period) -> Value? {
-  for row in @figures.all().from((series, period)).through((series, period, view.through)) {
+  claim if result is some(value) { @had_published(view.date(), series, period, value) }
+
+  for row in @figures.all().under((series, period)).through((series, period, view.through)) {
     if view.has(row.key().2) { return row.value() }
   }
 
@@ -119,8 +166,10 @@ pub fn Archive.first_value(self, view: View, series: Name, period: Period) -> Va
 
 // Returns the value that was last published for a period, out of those in the view.
 pub fn Archive.latest_value(self, view: View, series: Name, period: Period) -> Value? {
+  claim if result is some(value) { @had_published(view.date(), series, period, value) }
+
   for row in @figures.all()
-      .from((series, period))
+      .under((series, period))
       .through((series, period, view.through))
       .reversed() {
     if view.has(row.key().2) { return row.value() }
@@ -131,9 +180,16 @@ pub fn Archive.latest_value(self, view: View, series: Name, period: Period) -> V
 
 // Returns a release's figures, apart from those that a later release in the view has revised.
 pub fn Archive.standing_figures(self, view: View, stamp: Stamp) -> List<Vintage> {
+  // **No looking ahead.** A figure only comes out through a view whose date it was published by.
+  claim every vintage in result {
+    Figure { series, period, value } = vintage.figure
+    vintage.published.day_number() <= view.date().day_number()
+      and @had_published(vintage.published, series, period, value)
+  }
+
   if not view.has(stamp) { return [] }
   standing = @figures_of(stamp).filter(figure => not @is_revised(view, figure, stamp))
-  standing.map(figure => Vintage { figure, published: stamp.date })
+  standing.map(figure => Vintage { figure, published: stamp.date() })
 }
 
 fn Archive.is_revised(self, view: View, figure: Figure, stamp: Stamp) -> Bool {

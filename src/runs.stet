@@ -65,6 +65,23 @@ pub spec fn Runs.earns_each_step(self, before: Runs) -> Bool {
   }
 }
 
+// Whether every run has all of its steps, in order of date.
+pub spec fn Runs.is_valid(self) -> Bool {
+  every name: Name {
+    every number: Size {
+      if @runs.row(name) is some(run) and number <= run.step {
+        @received(name, number) is some(step) and every earlier: Size {
+          if earlier <= number and @received(name, earlier) is some(past) {
+            past.view.through.day <= step.view.through.day
+          }
+        }
+      }
+    }
+  }
+}
+
+pub proof fn new_runs_are_valid() { claim Runs.new().is_valid() }
+
 // ## Reading
 
 pub fn Runs.names(self) -> List<Name> { @runs.all().keys() }

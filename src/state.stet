@@ -12,12 +12,21 @@ pub const database = saved_state.Database<State>.new()
 
 pub State is saved_state.Stored {
   fn rules(before: State, after: State, edit tx: saved_state.Tx) {
+    is_kept = tx.keeps_rule(
+      "a release is never changed or removed",
+      after.archive.only_adds_to(before.archive),
+    )
+    proved require is_kept
+
     if not tx.skips_proof {
       // **Locked forecasts.** No change alters a step that any run has received.
       proved require after.runs.keeps_history(before.runs)
 
       // **Holding back.** No change gives a run a step that it hasn't earned with a forecast.
       proved require after.runs.earns_each_step(before.runs)
+
+      // A run's date never goes back, so a step that's read again isn't ahead of the run.
+      proved require if before.runs.is_valid() { after.runs.is_valid() }
     }
   }
 }
