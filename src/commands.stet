@@ -4,11 +4,12 @@ import cores
 import tasks
 import server/listener
 import server/rules
-import ./archive { View }
+import ./archive { Archive, View }
 import ./figures { Name }
 import ./protocol { Request }
 import ./rejection { Rejection }
 import ./replies
+import ./runs { Runs }
 import ./state { database, State }
 
 pub fn respond(edit connection: listener.Connection, request: Request) {
@@ -74,6 +75,11 @@ fn send_step(edit connection: listener.Connection, run: Name, number: Size) {
 // be most of the archive, so it goes a release at a time, and other clients get a turn in between.
 // They can't change what's in a view.
 fn send_figures(edit connection: listener.Connection, run: Name, number: Size, since: View?) {
+  // Figures are only read through the view of a step that this run has received.
+  claim before Archive.standing_figures(_, view, _) {
+    any Runs.step(_, name, _) returned received { name == run and received.view == view }
+  }
+
   step = database.state().runs.step(run, number)
   stamps = database.state().archive.releases_in(step.view, since)
   for stamp in stamps {

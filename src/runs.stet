@@ -117,6 +117,10 @@ pub fn Runs.forecasts(self, name: Name, number: Size) -> List<Figure> {
 // ## Changes
 
 pub fn Runs.start(edit self, name: Name, date: time.Date, archive: Archive) {
+  claim if succeeds {
+    @received(name, 0) is some(step) and step.view.date() == date
+  }
+
   @check_can_add(name)
   @runs.insert(name, Run {})
   @steps.insert((name, 0), Step { event: :start, view: archive.view_on(date) })
@@ -166,6 +170,15 @@ pub fn Runs.acknowledge(
 // Makes sure that the run has the step after this one. If it has already, nothing changes, so a
 // client that lost the reply can ask again without skipping a release.
 pub fn Runs.advance(edit self, name: Name, number: Size, archive: Archive) {
+  // A new step goes as far as the next release, and no further.
+  claim every next: Size {
+    if succeeds and next == number + 1 and (old self).run(name).step == number {
+      (old self).received(name, number) is some(last)
+        and archive.next_view(last.view) is some((view, _))
+        and @received(name, next)?.view == view
+    }
+  }
+
   run = @run(name)
   if number > run.step { fail Rejection.ahead }
   if number < run.step { return }

@@ -17,6 +17,11 @@ pub data Score {
 data Outcome { first: Value, latest: Value }
 
 pub fn score(runs: Runs, name: Name, archive: Archive) -> Score {
+  // Figures are only read through the view of a step that this run has received.
+  claim before outcome(_, used, _, _) {
+    any Runs.step(_, run, _) returned received { run == name and received.view == used }
+  }
+
   last = runs.run(name).step
   view = runs.step(name, last).view
 
@@ -36,6 +41,11 @@ pub fn score(runs: Runs, name: Name, archive: Archive) -> Score {
 }
 
 fn outcome(archive: Archive, view: View, series: Name, period: Period) -> Outcome? {
+  claim if result is some(found) {
+    archive.had_published(view.date(), series, period, found.first)
+      and archive.had_published(view.date(), series, period, found.latest)
+  }
+
   first = try archive.first_value(view, series, period)
   Outcome { first, latest: try archive.latest_value(view, series, period) }
 }
