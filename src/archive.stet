@@ -12,7 +12,7 @@ pub data Stamp { day: time.DayNumber, serial: Size }
 pub Stamp is Ordered
 
 fn Stamp.date(self) -> time.Date {
-  claim result.day_number() == @day by { time.date_round_trip_from_day(@day) }
+  claim result.day_number() == @day
 
   time.Date.from_day_number(@day)
 }
@@ -108,7 +108,7 @@ fn Archive.figures_of(self, stamp: Stamp) -> List<Figure> {
 
 // Returns a view of all that had been published by the end of a day.
 pub fn Archive.view_on(self, date: time.Date) -> View {
-  claim result.date() == date by { time.epoch_day_round_trip(date) }
+  claim result.date() == date
 
   loaded = @releases.size()
   View { through: Stamp { day: date.day_number(), serial: loaded }, loaded }
