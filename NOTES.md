@@ -31,3 +31,18 @@ SPEC.md is silent on these. Each has the answer that the program gives today.
 7. My scores compare the forecasts that I made with the first and the final figures, exactly.
 
 ## Other rules
+- The releases of one day are separate steps, in the order that they were loaded. A run that starts
+  on that day begins with all that have been loaded.
+- A release is known by its date and name. Sending it again with other figures is refused.
+- A request with a mistake in any row, or with two rows for one series and period, is refused whole.
+- A forecast may be for any series and period that the run has no figure for, even one that's never
+  published, since refusing it would tell the client what's coming.
+- FINISH needs the current step to be acknowledged, even after the last release.
+- After the last release NEXT is refused, and the forecasts can still be replaced. The run can go on
+  once a later release is loaded.
+- A finished run can still be branched. The branch can forecast if it leaves before the finish.
+- A score includes the forecasts that a branch inherits, and gives every forecast the same weight,
+  however far ahead it was. Results are rounded to six places, with a half going away from zero.
+- Runs are never removed, and a name can't be used twice.
+- A connection is closed after an hour of silence between requests, or a minute within one. A request
+  has five minutes to arrive.
