@@ -1,4 +1,6 @@
 // Every release that has been loaded. Releases are only ever added, in any order of dates.
+part proofs/archive
+
 import time
 import server/store
 import ./figures { Figure, Name, Period, Value }
@@ -22,6 +24,10 @@ fn Stamp.date(self) -> time.Date {
 pub data View { through: Stamp, loaded: Size }
 
 pub fn View.date(self) -> time.Date { @through.date() }
+
+pub spec fn View.includes(self, stamp: Stamp) -> Bool {
+  stamp <= @through and stamp.serial <= @loaded
+}
 
 fn View.has(self, stamp: Stamp) -> Bool { stamp <= @through and stamp.serial <= @loaded }
 
@@ -65,6 +71,45 @@ pub spec fn Archive.had_published(
 ) -> Bool {
   any stamp: Stamp {
     stamp.day <= date.day_number() and @figures.row((series, period, stamp)) == some(value)
+  }
+}
+
+// The value that one release gave for a period, if that release is in the view.
+pub spec fn Archive.seen(self, view: View, series: Name, period: Period, stamp: Stamp) -> Value? {
+  if view.includes(stamp) { @figures.row((series, period, stamp)) } else { none }
+}
+
+// Whether any release in the view has a figure for the period.
+pub spec fn Archive.knows(self, view: View, series: Name, period: Period) -> Bool {
+  any stamp: Stamp { @seen(view, series, period, stamp) is not none }
+}
+
+// Whether a release in the view gave this value for the period, and no earlier one gave any.
+pub spec fn Archive.is_first(self, view: View, series: Name, period: Period, value: Value) -> Bool {
+  any stamp: Stamp {
+    @seen(view, series, period, stamp) == some(value) and every other: Stamp {
+      if other < stamp { @seen(view, series, period, other) is none }
+    }
+  }
+}
+
+// Whether a release in the view gave this value for the period, and no later one gave any.
+pub spec fn Archive.is_latest(
+  self,
+  view: View,
+  series: Name,
+  period: Period,
+  value: Value,
+) -> Bool {
+  any stamp: Stamp {
+    @seen(view, series, period, stamp) == some(value) and @stands(view, series, period, stamp)
+  }
+}
+
+// Whether no release in the view that comes after this one has a figure for the period.
+pub spec fn Archive.stands(self, view: View, series: Name, period: Period, stamp: Stamp) -> Bool {
+  every other: Stamp {
+    if other > stamp { @seen(view, series, period, other) is none }
   }
 }
 
@@ -156,8 +201,22 @@ pub fn Archive.releases_in(self, view: View, since: View?) -> List<Stamp> {
 // Returns the value that was first published for a period, if the view has it.
 pub fn Archive.first_value(self, view: View, series: Name, period: Period) -> Value? {
   claim if result is some(value) { @had_published(view.date(), series, period, value) }
+  claim if result is some(value) { @is_first(view, series, period, value) }
+  claim (result is not none) == @knows(view, series, period)
 
+  proof bounds_by_stamp(series, period, view.through)
   for row in @figures.all().under((series, period)).through((series, period, view.through)) {
+    invariant every stamp: Stamp {
+      if @seen(view, series, period, stamp) is not none {
+        _rest.rows_left().get((series, period, stamp)) is not none
+      }
+    }
+
+    prove row.key().0 == series and row.key().1 == period
+    prove if view.has(row.key().2) {
+      @seen(view, series, period, row.key().2) == some(row.value())
+    }
+
     if view.has(row.key().2) { return row.value() }
   }
 
@@ -167,11 +226,25 @@ pub fn Archive.first_value(self, view: View, series: Name, period: Period) -> Va
 // Returns the value that was last published for a period, out of those in the view.
 pub fn Archive.latest_value(self, view: View, series: Name, period: Period) -> Value? {
   claim if result is some(value) { @had_published(view.date(), series, period, value) }
+  claim if result is some(value) { @is_latest(view, series, period, value) }
+  claim (result is not none) == @knows(view, series, period)
 
+  proof bounds_by_stamp(series, period, view.through)
   for row in @figures.all()
       .under((series, period))
       .through((series, period, view.through))
       .reversed() {
+    invariant every stamp: Stamp {
+      if @seen(view, series, period, stamp) is not none {
+        _rest.rows_left().get((series, period, stamp)) is not none
+      }
+    }
+
+    prove row.key().0 == series and row.key().1 == period
+    prove if view.has(row.key().2) {
+      @seen(view, series, period, row.key().2) == some(row.value())
+    }
+
     if view.has(row.key().2) { return row.value() }
   }
 
@@ -193,7 +266,29 @@ pub fn Archive.standing_figures(self, view: View, stamp: Stamp) -> List<Vintage>
 }
 
 fn Archive.is_revised(self, view: View, figure: Figure, stamp: Stamp) -> Bool {
+  claim result == not @stands(view, figure.series, figure.period, stamp)
+
   Figure { series, period, .. } = figure
-  later = @figures.all().after((series, period, stamp)).through((series, period, view.through))
-  later.any(row => view.has(row.key().2))
+  proof bounds_by_stamp(series, period, stamp)
+  proof bounds_by_stamp(series, period, view.through)
+  for row in @figures.all()
+      .under((series, period))
+      .after((series, period, stamp))
+      .through((series, period, view.through)) {
+    invariant every other: Stamp {
+      if other > stamp and @seen(view, series, period, other) is not none {
+        _rest.rows_left().get((series, period, other)) is not none
+      }
+    }
+
+    prove row.key().0 == series and row.key().1 == period
+    prove row.key().2 > stamp
+    prove if view.has(row.key().2) {
+      @seen(view, series, period, row.key().2) == some(row.value())
+    }
+
+    if view.has(row.key().2) { return true }
+  }
+
+  false
 }

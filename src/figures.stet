@@ -20,17 +20,19 @@ fn is_name(text: Str) -> Bool {
   1 <= text.size <= 64 and text.bytes.all(c => c is 'a'..='z' | '0'..='9' | '-' | '_' | '.')
 }
 
+// This compares digits and doesn't parse them. With `parse_digits` in a key's type, the prover
+// can't tell which rows a walk over the figures reaches.
 fn is_period(text: Str) -> Bool {
   (year, rest) = text.cut('-')
-  if year.size != 4 or year.parse_digits(10) is none { return false }
+  if not is_between(year, "0000", "9999") { return false }
   part = rest else return true
-  if part.strip_prefix("Q") is some(quarter) { return is_ordinal(quarter, digits: 1, last: 4) }
-  if part.strip_prefix("W") is some(week) { return is_ordinal(week, digits: 2, last: 53) }
-  is_ordinal(part, digits: 2, last: 12) or time.Date.parse(text) is not none
+  if part.strip_prefix("Q") is some(quarter) { return is_between(quarter, "1", "4") }
+  if part.strip_prefix("W") is some(week) { return is_between(week, "01", "53") }
+  is_between(part, "01", "12") or time.Date.parse(text) is not none
 }
 
-fn is_ordinal(text: Str, digits: Int, last: Int) -> Bool {
-  text.size == digits and text.parse_digits(10) is some(number) and 1 <= number <= last
+fn is_between(digits: Str, first: Str, last: Str) -> Bool {
+  digits.size == first.size and digits.bytes.all(c => c is '0'..='9') and first <= digits <= last
 }
 
 // Returns the figures in order of series and period, or none if two are for the same ones.

@@ -46,6 +46,12 @@ fn outcome(archive: Archive, view: View, series: Name, period: Period) -> Outcom
       and archive.had_published(view.date(), series, period, found.latest)
   }
 
+  claim (result is not none) == archive.knows(view, series, period)
+  claim if result is some(found) {
+    archive.is_first(view, series, period, found.first)
+      and archive.is_latest(view, series, period, found.latest)
+  }
+
   first = try archive.first_value(view, series, period)
   Outcome { first, latest: try archive.latest_value(view, series, period) }
 }
