@@ -61,6 +61,8 @@ pub Archive is store.Tables
 
 pub fn Archive.new() -> Archive { Archive {} }
 
+pub spec fn Archive.has_release(self, stamp: Stamp) -> Bool { @releases.row(stamp) is not none }
+
 // Whether some release that's dated no later than `date` gave this value for the period.
 pub spec fn Archive.had_published(
   self,
@@ -145,6 +147,14 @@ fn Archive.figures_of(self, stamp: Stamp) -> List<Figure> {
     @figures.row((figure.series, figure.period, stamp)) == some(figure.value)
   }
 
+  claim every series: Name {
+    every period: Period {
+      if @figures.row((series, period, stamp)) is some(value) {
+        result.has(Figure { series, period, value })
+      }
+    }
+  }
+
   rows = @figures.all_with_key(it => it.release, stamp).to_list()
   rows.map(((key, value)) => Figure { series: key.0, period: key.1, value })
 }
@@ -188,14 +198,41 @@ pub fn Archive.final_view(self, view: View) -> View {
 
 // Returns the releases that a view has and an earlier one didn't, in the order of publication.
 pub fn Archive.releases_in(self, view: View, since: View?) -> List<Stamp> {
+  claim every stamp: Stamp {
+    is_new = view.includes(stamp) and not (since is some(earlier) and earlier.includes(stamp))
+    result.has(stamp) == (@has_release(stamp) and is_new)
+  }
+
   var stamps = @releases.all().after(since?.through).through(view.through).keys()
+  prove every stamp: Stamp {
+    is_later = not (since is some(earlier) and stamp <= earlier.through)
+    stamps.has(stamp) == (@has_release(stamp) and is_later and stamp <= view.through)
+  }
+
   if since is some(earlier) {
     // These were loaded after the earlier view was taken, with dates that it had already passed.
-    loaded_since = @releases.all_by(it => it.serial).after(earlier.loaded).through(view.loaded)
-    stamps = loaded_since.keys().filter(stamp => stamp <= earlier.through).sorted() + stamps
+    loaded_since = @loaded_between(earlier.loaded, view.loaded)
+    late = loaded_since.filter(stamp => stamp <= earlier.through).sorted()
+    prove every stamp: Stamp {
+      late.has(stamp) == (loaded_since.has(stamp) and stamp <= earlier.through)
+    }
+
+    stamps = late + stamps
   }
 
   stamps.filter(stamp => view.has(stamp))
+}
+
+fn Archive.loaded_between(self, after: Size, through: Size) -> List<Stamp> {
+  claim every stamp: Stamp {
+    if result.has(stamp) { @has_release(stamp) and after < stamp.serial }
+  }
+
+  claim every stamp: Stamp {
+    if @has_release(stamp) and after < stamp.serial <= through { result.has(stamp) }
+  }
+
+  @releases.all_by(it => it.serial).after(after).through(through).keys()
 }
 
 // Returns the value that was first published for a period, if the view has it.
@@ -258,6 +295,22 @@ pub fn Archive.standing_figures(self, view: View, stamp: Stamp) -> List<Vintage>
     Figure { series, period, value } = vintage.figure
     vintage.published.day_number() <= view.date().day_number()
       and @had_published(vintage.published, series, period, value)
+  }
+
+  // **The latest figures.** Each is one that this release gave, and that hasn't been revised.
+  claim every vintage in result {
+    Figure { series, period, value } = vintage.figure
+    vintage.published.day_number() == stamp.day
+      and @seen(view, series, period, stamp) == some(value)
+      and @stands(view, series, period, stamp)
+  }
+
+  // None of those is left out.
+  claim every figure: Figure {
+    Figure { series, period, value } = figure
+    if @seen(view, series, period, stamp) == some(value) and @stands(view, series, period, stamp) {
+      any vintage in result { vintage.figure == figure }
+    }
   }
 
   if not view.has(stamp) { return [] }
