@@ -63,6 +63,30 @@ pub fn Archive.new() -> Archive { Archive {} }
 
 pub spec fn Archive.has_release(self, stamp: Stamp) -> Bool { @releases.row(stamp) is not none }
 
+pub spec fn Archive.release_count(self) -> Int { @releases.count_in(:all) }
+
+// Whether the release at this stamp has that date and name.
+pub spec fn Archive.is_titled(self, stamp: Stamp, date: time.Date, name: Name) -> Bool {
+  stamp.day == date.day_number() and @releases.row(stamp)?.name == name
+}
+
+// Whether the release at this stamp has that figure.
+pub spec fn Archive.gives(self, stamp: Stamp, figure: Figure) -> Bool {
+  @figures.row((figure.series, figure.period, stamp)) == some(figure.value)
+}
+
+// Whether every figure belongs to a release, and no serial number is ahead of the count.
+pub spec fn Archive.is_valid(self) -> Bool {
+  (every stamp: Stamp {
+    if @has_release(stamp) { stamp.serial <= @release_count() }
+  })
+    and every key: FigureKey {
+      if @figures.row(key) is not none { @has_release(key.2) }
+    }
+}
+
+pub proof fn new_archive_is_valid() { claim Archive.new().is_valid() }
+
 // Whether some release that's dated no later than `date` gave this value for the period.
 pub spec fn Archive.had_published(
   self,
@@ -115,6 +139,15 @@ pub spec fn Archive.stands(self, view: View, series: Name, period: Period, stamp
   }
 }
 
+// Whether two archives have the same release, with the same figures, at a stamp.
+pub spec fn Archive.agrees_at(self, other: Archive, stamp: Stamp) -> Bool {
+  @releases.row(stamp) == other.releases.row(stamp) and every series: Name {
+    every period: Period {
+      @figures.row((series, period, stamp)) == other.figures.row((series, period, stamp))
+    }
+  }
+}
+
 // Whether every release and figure that was in the archive is still there, unchanged.
 pub fn Archive.only_adds_to(self, before: Archive) -> Bool {
   @releases.all_old_rows(before.releases, _ => false)
@@ -126,17 +159,61 @@ pub fn Archive.only_adds_to(self, before: Archive) -> Bool {
 // Adds a release, whose figures are in order of series and period. Returns false if it's there
 // already, so that a file of releases can be sent again after a lost reply.
 pub fn Archive.load(edit self, date: time.Date, name: Name, figures: [Figure]) -> Bool {
+  // **Loading.** Once a release is confirmed, it's there under its date with just these figures.
+  claim if succeeds and (old self).is_valid() {
+    any stamp: Stamp {
+      @is_titled(stamp, date, name)
+        and every figure: Figure { @gives(stamp, figure) == figures.has(figure) }
+    }
+  }
+
+  // Nothing is stored under any other date, or as part of another release.
+  claim every other: Stamp {
+    if other.day != date.day_number() or other.serial != (old self).release_count() + 1 {
+      @agrees_at(old self, other)
+    }
+  }
+
+  claim if succeeds and result {
+    @release_count() == (old self).release_count() + 1
+  } else {
+    identical(self, old self)
+  }
+
+  // A release is added just when it's new and there's room.
+  claim (succeeds and result)
+    == ((old self).release_count() < 100_000
+      and not any stamp: Stamp { (old self).is_titled(stamp, date, name) })
+
+  claim if (old self).is_valid() { @is_valid() }
+
   day = date.day_number()
   if @releases.find(it => it.title, (day, name)) is some((stamp, _)) {
     if @figures_of(stamp) != figures { fail Rejection.conflict }
+    prove @is_titled(stamp, date, name)
+    prove every figure: Figure { @gives(stamp, figure) == figures.has(figure) }
     return false
   }
 
+  prove every other: Stamp { not @is_titled(other, date, name) }
   if @releases.size() >= max_releases { fail Rejection.full }
   stamp = Stamp { day, serial: @releases.size() + 1 }
   @releases.insert(stamp, Release { name })
-  for figure in figures {
+  for done, figure in figures {
+    invariant every key: FigureKey {
+      if key.2 != stamp { @figures.row(key) == (old @figures).row(key) }
+    }
+
+    invariant every each: Figure {
+      @gives(stamp, each) == ((old self).gives(stamp, each) or figures[..done].has(each))
+    }
+
     @figures.insert((figure.series, figure.period, stamp), figure.value)
+  }
+
+  prove @is_titled(stamp, date, name)
+  prove if (old self).is_valid() {
+    every figure: Figure { @gives(stamp, figure) == figures.has(figure) }
   }
 
   true

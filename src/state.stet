@@ -27,6 +27,9 @@ pub State is saved_state.Stored {
 
       // A run's date never goes back, so a step that's read again isn't ahead of the run.
       proved require if before.runs.is_valid() { after.runs.is_valid() }
+
+      // No figure is stored apart from a release, where it would be scored but never sent.
+      proved require if before.archive.is_valid() { after.archive.is_valid() }
     }
   }
 }
