@@ -241,6 +241,15 @@ fn Archive.figures_of(self, stamp: Stamp) -> List<Figure> {
 // Returns a view of all that had been published by the end of a day.
 pub fn Archive.view_on(self, date: time.Date) -> View {
   claim result.date() == date
+  claim result.loaded == @release_count()
+  claim every stamp: Stamp {
+    if @is_valid() and @has_release(stamp) {
+      result.includes(stamp) == (stamp.day <= date.day_number())
+    }
+  }
+
+  // A release of that day that's loaded afterward is still to come.
+  claim result.through.serial == @release_count()
 
   loaded = @releases.size()
   View { through: Stamp { day: date.day_number(), serial: loaded }, loaded }
@@ -257,6 +266,17 @@ pub fn Archive.next_view(self, view: View) -> (View, Name)? {
 
   claim if result is some((next, _)) { next.through > view.through }
 
+  // It doesn't stop short of the release, and has all that came before, even those loaded late.
+  claim if result is some((next, name)) {
+    @is_titled(next.through, next.date(), name) and next.loaded == @release_count()
+  }
+
+  claim every stamp: Stamp {
+    if @is_valid() and @has_release(stamp) and result is some((next, _)) {
+      next.includes(stamp) == (stamp <= next.through)
+    }
+  }
+
   var later = @releases.all().after(view.through)
   row = try later.next()
   (View { through: row.key(), loaded: @releases.size() }, row.value().name)
@@ -265,6 +285,11 @@ pub fn Archive.next_view(self, view: View) -> (View, Name)? {
 // Returns a view of every release, whose date is no earlier than this one's.
 pub fn Archive.final_view(self, view: View) -> View {
   claim result.through >= view.through
+  claim result.through == view.through or @has_release(result.through)
+  claim result.loaded == @release_count()
+  claim every stamp: Stamp {
+    if @is_valid() and @has_release(stamp) { result.includes(stamp) }
+  }
 
   var newest_first = @releases.all().reversed()
   last = newest_first.next()?.key() else view.through
