@@ -1,7 +1,7 @@
 // Runs, and the steps that each has taken through the archive.
 import time
 import server/store
-import ./archive { Archive, View }
+import ./archive { Archive, Stamp, View }
 import ./figures { Figure, Name }
 import ./lineage { Lineage }
 import ./rejection { Rejection }
@@ -35,6 +35,12 @@ pub Runs is store.Tables
 pub spec fn Runs.received(self, name: Name, number: Size) -> Step? {
   run = @runs.row(name) else return none
   if number > run.step { none } else { @steps.row((run.lineage.owner(name, number), number)) }
+}
+
+// The last step that a run has received.
+pub spec fn Runs.current(self, name: Name) -> Step? {
+  run = @runs.row(name) else return none
+  @received(name, run.step)
 }
 
 // Whether every run still has each step that it had, including the forecasts that earned it.
@@ -80,6 +86,20 @@ pub spec fn Runs.is_valid(self) -> Bool {
   }
 }
 
+// Whether every other run is at the same step, with the same pending forecasts.
+spec fn Runs.leaves_others(self, before: Runs, name: Name) -> Bool {
+  every other: Name { other == name or @runs.row(other) == before.runs.row(other) }
+}
+
+// Whether the run is at this step, with these forecasts pending.
+spec fn Runs.is_at(self, name: Name, number: Int, pending: [Figure]) -> Bool {
+  @runs.row(name) is some(run) and run.step == number and run.pending == pending
+}
+
+spec fn Runs.has_room_for(self, name: Name) -> Bool {
+  @runs.row(name) is none and @runs.count_in(:all) < 100_000
+}
+
 pub proof fn new_runs_are_valid() { claim Runs.new().is_valid() }
 
 // ## Reading
@@ -109,6 +129,10 @@ pub fn Runs.forecasts(self, name: Name, number: Size) -> List<Figure> {
     }
   }
 
+  claim if @runs.row(name) is some(run) and run.step == number {
+    succeeds and result == run.pending
+  }
+
   run = @run(name)
   if number > run.step { fail Rejection.ahead }
   if number == run.step { run.pending } else { @step(name, number + 1).earned_by }
@@ -120,6 +144,14 @@ pub fn Runs.start(edit self, name: Name, date: time.Date, archive: Archive) {
   claim if succeeds {
     @received(name, 0) is some(step) and step.view.date() == date
   }
+
+  claim succeeds == (old self).has_room_for(name)
+  claim if succeeds {
+    @is_at(name, 0, [])
+      and @received(name, 0) == Step { event: :start, view: archive.view_on(date) }
+  }
+
+  claim @leaves_others(old self, name)
 
   @check_can_add(name)
   @runs.insert(name, Run {})
@@ -133,6 +165,17 @@ pub fn Runs.branch(edit self, name: Name, parent: Name, number: Size) {
     every each: Size {
       @received(name, each) == if each <= number { (old self).received(parent, each) } else { none }
     }
+  }
+
+  // It has no forecasts pending, whatever its parent has, and the parent doesn't change.
+  claim if succeeds { (old self).has_room_for(name) and @is_at(name, number, []) }
+  claim @leaves_others(old self, name)
+
+  // Within the limits, a run can be branched at any step that it has reached.
+  claim if (old @runs).row(parent) is some(run)
+      and number <= run.step
+      and run.lineage.depth() < 1_000 {
+    succeeds == (old self).has_room_for(name)
   }
 
   source = @run(parent)
@@ -152,6 +195,20 @@ pub fn Runs.acknowledge(
   forecasts: [Figure],
   archive: Archive,
 ) {
+  // The forecasts that the next step will lock are the ones that were sent.
+  claim if succeeds { @is_at(name, number, forecasts) }
+  claim @leaves_others(old self, name)
+
+  // They're taken just when the step is current, the run hasn't finished, and it has no figure for
+  // any of their periods. So a refusal tells nothing about later figures.
+  claim succeeds
+    == ((old @runs).row(name)?.step == number
+      and (old self).received(name, number) is some(step)
+      and step.event != :finish
+      and every forecast in forecasts {
+        not archive.knows(step.view, forecast.series, forecast.period)
+      })
+
   run = @run(name)
   if number > run.step { fail Rejection.ahead }
   if number < run.step { fail Rejection.locked }
@@ -179,6 +236,25 @@ pub fn Runs.advance(edit self, name: Name, number: Size, archive: Archive) {
     }
   }
 
+  // A step that's been acknowledged is followed by the next release, if there is one.
+  claim if (old @runs).row(name) is some(was)
+      and was.step == number
+      and (old self).received(name, number) is some(last) {
+    has_next = any stamp: Stamp { archive.has_release(stamp) and stamp > last.view.through }
+    if last.event != :finish and not was.pending.is_empty() and has_next {
+      succeeds and @is_at(name, number + 1, [])
+    } else {
+      fails
+    }
+  }
+
+  // Asking again changes nothing.
+  claim if (old @runs).row(name) is some(was) and number < was.step {
+    succeeds and identical(self, old self)
+  }
+
+  claim @leaves_others(old self, name)
+
   run = @run(name)
   if number > run.step { fail Rejection.ahead }
   if number < run.step { return }
@@ -193,6 +269,19 @@ pub fn Runs.advance(edit self, name: Name, number: Size, archive: Archive) {
 // Ends a run's forecasting, and moves it to the end of the archive, where it can be scored against
 // final figures. A finished run can be finished again, to take in what's been loaded since.
 pub fn Runs.finish(edit self, name: Name, archive: Archive) {
+  // A run that has just finished has every release.
+  claim if succeeds {
+    @current(name) is some(last) and last.event is :finish and every stamp: Stamp {
+      if archive.is_valid() and archive.has_release(stamp) { last.view.includes(stamp) }
+    }
+  }
+
+  claim succeeds
+    == ((old @runs).row(name) is some(was)
+      and (not was.pending.is_empty() or (old self).current(name)?.event == :finish))
+
+  claim @leaves_others(old self, name)
+
   run = @run(name)
   current = @step(name, run.step)
   view = archive.final_view(current.view)
