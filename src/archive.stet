@@ -29,6 +29,10 @@ pub spec fn View.includes(self, stamp: Stamp) -> Bool {
   stamp <= @through and stamp.serial <= @loaded
 }
 
+pub spec fn View.is_within(self, later: View) -> Bool {
+  @through <= later.through and @loaded <= later.loaded
+}
+
 fn View.has(self, stamp: Stamp) -> Bool { stamp <= @through and stamp.serial <= @loaded }
 
 // A figure as one release gave it.
@@ -148,6 +152,13 @@ pub spec fn Archive.agrees_at(self, other: Archive, stamp: Stamp) -> Bool {
   }
 }
 
+// Whether two archives have the same releases and figures in a view, whatever else they have.
+pub spec fn Archive.looks_like(self, other: Archive, view: View) -> Bool {
+  every stamp: Stamp {
+    if view.includes(stamp) { @agrees_at(other, stamp) }
+  }
+}
+
 // Whether every release and figure that was in the archive is still there, unchanged.
 pub fn Archive.only_adds_to(self, before: Archive) -> Bool {
   @releases.all_old_rows(before.releases, _ => false)
@@ -172,6 +183,11 @@ pub fn Archive.load(edit self, date: time.Date, name: Name, figures: [Figure]) -
     if other.day != date.day_number() or other.serial != (old self).release_count() + 1 {
       @agrees_at(old self, other)
     }
+  }
+
+  // Whatever its date, it's in no view that has already been taken.
+  claim every view: View {
+    if view.loaded <= (old self).release_count() { @looks_like(old self, view) }
   }
 
   claim if succeeds and result {
@@ -446,4 +462,76 @@ fn Archive.is_revised(self, view: View, figure: Figure, stamp: Stamp) -> Bool {
   }
 
   false
+}
+
+// ## Comparing two reads
+
+// The figures for a score don't depend on the releases outside the view, whether they're in its
+// future or were loaded after it was taken.
+pub proof fn only_the_view_is_scored(
+  one: Archive,
+  other: Archive,
+  view: View,
+  series: Name,
+  period: Period,
+) {
+  require one.looks_like(other, view)
+
+  claim one.first_value(view, series, period) == other.first_value(view, series, period)
+  claim one.latest_value(view, series, period) == other.latest_value(view, series, period)
+
+  prove every stamp: Stamp {
+    one.seen(view, series, period, stamp) == other.seen(view, series, period, stamp)
+  }
+}
+
+// Nor do the releases and figures that are picked for a step.
+pub proof fn only_the_view_is_sent(
+  one: Archive,
+  other: Archive,
+  view: View,
+  since: View?,
+  stamp: Stamp,
+  figure: Figure,
+) {
+  require one.looks_like(other, view)
+
+  claim one.releases_in(view, since).has(stamp) == other.releases_in(view, since).has(stamp)
+  claim one.standing_figures(view, stamp).any(it => it.figure == figure)
+    == other.standing_figures(view, stamp).any(it => it.figure == figure)
+
+  prove every each: Stamp {
+    one.seen(view, figure.series, figure.period, each)
+      == other.seen(view, figure.series, figure.period, each)
+  }
+
+  prove one.stands(view, figure.series, figure.period, stamp)
+    == other.stands(view, figure.series, figure.period, stamp)
+}
+
+// A client that held the latest figures holds them again after a step. Each is either in one of the
+// step's releases, or was the latest already.
+pub proof fn a_step_catches_up(
+  archive: Archive,
+  since: View,
+  view: View,
+  figure: Figure,
+  stamp: Stamp,
+) {
+  require archive.is_valid() and since.is_within(view)
+  require view.includes(stamp) and archive.gives(stamp, figure)
+  require archive.stands(view, figure.series, figure.period, stamp)
+
+  claim archive.releases_in(view, since).has(stamp)
+    or archive.is_latest(since, figure.series, figure.period, figure.value)
+
+  prove if since.includes(stamp) {
+    archive.seen(since, figure.series, figure.period, stamp) == some(figure.value)
+  }
+
+  prove every other: Stamp {
+    if archive.seen(view, figure.series, figure.period, other) is none {
+      archive.seen(since, figure.series, figure.period, other) is none
+    }
+  }
 }

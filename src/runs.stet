@@ -71,14 +71,14 @@ pub spec fn Runs.earns_each_step(self, before: Runs) -> Bool {
   }
 }
 
-// Whether every run has all of its steps, in order of date.
+// Whether every run has all of its steps, each with a view that goes as far as the earlier ones.
 pub spec fn Runs.is_valid(self) -> Bool {
   every name: Name {
     every number: Size {
       if @runs.row(name) is some(run) and number <= run.step {
         @received(name, number) is some(step) and every earlier: Size {
           if earlier <= number and @received(name, earlier) is some(past) {
-            past.view.through.day <= step.view.through.day
+            past.view.is_within(step.view)
           }
         }
       }
@@ -100,7 +100,28 @@ spec fn Runs.has_room_for(self, name: Name) -> Bool {
   @runs.row(name) is none and @runs.count_in(:all) < 100_000
 }
 
-pub proof fn new_runs_are_valid() { claim Runs.new().is_valid() }
+// Whether no step's view has room for a release that has yet to be loaded.
+pub spec fn Runs.fits(self, archive: Archive) -> Bool {
+  every name: Name {
+    every number: Size {
+      if @received(name, number) is some(step) { step.view.loaded <= archive.release_count() }
+    }
+  }
+}
+
+// Whether every step of every run has the same figures in both archives.
+pub spec fn Runs.sees_no_change(self, before: Archive, after: Archive) -> Bool {
+  every name: Name {
+    every number: Size {
+      if @received(name, number) is some(step) { after.looks_like(before, step.view) }
+    }
+  }
+}
+
+pub proof fn new_runs_are_valid() {
+  claim Runs.new().is_valid()
+  claim Runs.new().fits(Archive.new())
+}
 
 // ## Reading
 

@@ -25,8 +25,15 @@ pub State is saved_state.Stored {
       // **Holding back.** No change gives a run a step that it hasn't earned with a forecast.
       proved require after.runs.earns_each_step(before.runs)
 
-      // A run's date never goes back, so a step that's read again isn't ahead of the run.
-      proved require if before.runs.is_valid() { after.runs.is_valid() }
+      // **A fixed past.** No change alters the figures of a step that any run has received, not
+      // even loading a release with an earlier date.
+      spec did_fit = before.runs.fits(before.archive)
+      proved require if did_fit { before.runs.sees_no_change(before.archive, after.archive) }
+      proved require if did_fit { after.runs.fits(after.archive) }
+
+      // A run's date never goes back, so a step that's read again isn't ahead of the run. Nor does
+      // a run lose a release that it had.
+      proved require if did_fit and before.runs.is_valid() { after.runs.is_valid() }
 
       // No figure is stored apart from a release, where it would be scored but never sent.
       proved require if before.archive.is_valid() { after.archive.is_valid() }
