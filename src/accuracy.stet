@@ -9,7 +9,12 @@ pub type Errors {
   sum: i128 = 0,
   absolute_sum: i128 = 0,
   squared_sum: big.Nat = big.Nat.zero(),
+  pub readonly all: ProofOnly<List<Int>> = proof_only([]),  // Each error, for claims to refer to.
 }
+  claim @count == @all.size
+  claim @sum == @all.sum()
+  claim @absolute_sum == @all.sum(error => max(error, -error))
+  claim @squared_sum.value() == @all.sum(error => error * error)
 
 pub data Accuracy {
   mean_error: Number,
@@ -20,16 +25,25 @@ pub data Accuracy {
 pub fn Errors.new() -> Errors { Errors {} }
 
 pub fn Errors.add(edit self, forecast: Value, figure: Value) {
+  claim @all == old @all + [forecast.units - figure.units]
+
   error = forecast.units - figure.units
   size = big.Nat.from_u64(u64(error.abs()))
   @count += 1
   @sum += error
   @absolute_sum += error.abs()
   @squared_sum = @squared_sum.add(size.mul(size))
+  @all = proof_only(@all + [error])
 }
 
 pub fn Errors.accuracy(self) -> Accuracy {
   require @count > 0
+  claim is_rounded_mean(result.mean_error, @all.sum(), @all.size)
+  claim is_rounded_mean(
+    result.mean_absolute_error,
+    @all.sum(error => max(error, -error)),
+    @all.size,
+  )
 
   Accuracy {
     mean_error: mean(@sum, @count),
@@ -38,7 +52,16 @@ pub fn Errors.accuracy(self) -> Accuracy {
   }
 }
 
+// Whether a number is the sum over the count, to the nearest millionth, with a half going away
+// from 0.
+spec fn is_rounded_mean(number: Number, sum: Int, count: Int) -> Bool {
+  excess = 2 * (number.units * count - sum)
+  if sum >= 0 { -count < excess <= count } else { -count <= excess < count }
+}
+
 fn mean(sum: i128, count: Size) -> Number {
+  claim is_rounded_mean(result, sum, count)
+
   Number.units(Int(sum.div_round(count, :half_up) else panic("count is positive")))
 }
 

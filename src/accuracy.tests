@@ -20,3 +20,24 @@ test "many of the largest errors are still exact" {
   size: Number = 1_999_999_999_999.999999
   expect accuracy_of(List.filled(1_000, pair)) == (-size, size, size)
 }
+
+// The library's square root isn't proved. If r is the rounded root, then the mean square is from
+// (r - 1/2)² up to (r + 1/2)², which takes no root to check.
+test "the root mean square error is the nearest millionth" (
+  first: (Value, Value),
+  rest: List<(Value, Value)>,
+) {
+  pairs = [first] + rest
+  var sum = big.Nat.zero()
+  for (forecast, figure) in pairs { sum = sum.add(square(2 * (forecast.units - figure.units))) }
+
+  count = big.Nat.from_u64(u64(pairs.size))
+  root = accuracy_of(pairs).2.units
+  expect square(max(2 * root - 1, 0)).mul(count).compare(sum) <= 0
+  expect square(2 * root + 1).mul(count).compare(sum) > 0
+}
+
+fn square(number: Int) -> big.Nat {
+  size = big.Nat.from_u64(u64(number.abs()))
+  size.mul(size)
+}
