@@ -43,6 +43,26 @@ pub spec fn Runs.current(self, name: Name) -> Step? {
   @received(name, run.step)
 }
 
+// The forecasts that a run has for a step, which are pending at its current one and locked before.
+pub spec fn Runs.given(self, name: Name, number: Int) -> [Figure] {
+  run = @runs.row(name) else return []
+  if number == run.step { return run.pending }
+  if 0 <= number < run.step and @received(name, number + 1) is some(next) {
+    next.earned_by
+  } else {
+    []
+  }
+}
+
+// A run's forecasts for its first `count` steps.
+pub spec fn Runs.all_given(self, name: Name, count: Int) -> [Figure] {
+  if count <= 0 { [] } else { @all_given(name, count - 1) + @given(name, count - 1) }
+}
+
+pub spec fn Runs.step_count(self, name: Name) -> Int {
+  if @runs.row(name) is some(run) { run.step + 1 } else { 0 }
+}
+
 // Whether every run still has each step that it had, including the forecasts that earned it.
 pub spec fn Runs.keeps_history(self, before: Runs) -> Bool {
   every name: Name {
@@ -153,6 +173,8 @@ pub fn Runs.forecasts(self, name: Name, number: Size) -> List<Figure> {
   claim if @runs.row(name) is some(run) and run.step == number {
     succeeds and result == run.pending
   }
+
+  claim if succeeds { result == @given(name, number) }
 
   run = @run(name)
   if number > run.step { fail Rejection.ahead }
