@@ -13,6 +13,17 @@ import ./runs { Runs }
 import ./state { database, State }
 
 pub fn respond(edit connection: listener.Connection, request: Request) {
+  // A change is only made for a request that asks for it, and with what that request says.
+  claim before Archive.load(_, date, name, figures) { request == :load(date, name, figures) }
+  claim before Runs.start(_, run, date, _) { request == :start(run, date) }
+  claim before Runs.branch(_, run, parent, step) { request == :branch(run, parent, step) }
+  claim before Runs.acknowledge(_, run, step, forecasts, _) {
+    request == :acknowledge(run, step, forecasts)
+  }
+
+  claim before Runs.advance(_, run, step, _) { request == :next(run, step) }
+  claim before Runs.finish(_, run, _) { request == :finish(run) }
+
   match request {
     :load(date, name, figures) => {
       is_new = change(state => state.archive.load(date, name, figures))
@@ -67,6 +78,19 @@ fn send_report(
 }
 
 fn send_step(edit connection: listener.Connection, run: Name, number: Size) {
+  // All that's left out is what the run had at the step before.
+  claim before send_figures(_, name, sent, since) {
+    name == run
+      and sent == number
+      and if since is some(view) {
+        any Runs.step(_, owner, asked) returned previous {
+          owner == run and asked == number - 1 and previous.view == view
+        }
+      } else {
+        number == 0
+      }
+  }
+
   since: View? = if number == 0 { none } else { database.state().runs.step(run, number - 1).view }
   send_figures(edit connection, run, number, since)
 }
@@ -75,14 +99,32 @@ fn send_step(edit connection: listener.Connection, run: Name, number: Size) {
 // be most of the archive, so it goes a release at a time, and other clients get a turn in between.
 // They can't change what's in a view.
 fn send_figures(edit connection: listener.Connection, run: Name, number: Size, since: View?) {
-  // Figures are only read through the view of a step that this run has received.
+  // Figures are only read through the view of this very step, which the run has received.
   claim before Archive.standing_figures(_, view, _) {
-    any Runs.step(_, name, _) returned received { name == run and received.view == view }
+    any Runs.step(_, name, asked) returned received {
+      name == run and asked == number and received.view == view
+    }
+  }
+
+  claim before Archive.releases_in(_, view, earlier) {
+    earlier == since
+      and any Runs.step(_, name, asked) returned received {
+        name == run and asked == number and received.view == view
+      }
+  }
+
+  // None of the step's releases is passed over.
+  claim if succeeds {
+    any Archive.releases_in(_, _, _) returned picked {
+      every each in picked { Archive.standing_figures(stamp: each) returned _ }
+    }
   }
 
   step = database.state().runs.step(run, number)
   stamps = database.state().archive.releases_in(step.view, since)
-  for stamp in stamps {
+  for done, stamp in stamps {
+    invariant every each in stamps[..done] { Archive.standing_figures(stamp: each) returned _ }
+
     vintages = database.state().archive.standing_figures(step.view, stamp)
     connection.send(replies.vintage_rows(vintages))
     if not tasks.yield_now() { fail listener.EndReason.aborted }

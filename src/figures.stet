@@ -37,9 +37,14 @@ fn is_between(digits: Str, first: Str, last: Str) -> Bool {
 
 // Returns the figures in order of series and period, or none if two are for the same ones.
 pub fn in_order(figures: [Figure]) -> List<Figure>? {
-  var sorted = figures.sorted_by(figure => (figure.series[..], figure.period[..]))
-  sorted.dedup_by(figure => (figure.series[..], figure.period[..]))
-  if sorted.size == figures.size { sorted } else { none }
+  claim if result is some(ordered) { is_permutation(ordered, figures) }
+
+  sorted = figures.sorted_by(figure => (figure.series[..], figure.period[..]))
+  has_repeat = any at in 1..sorted.size {
+    sorted[at].series == sorted[at - 1].series and sorted[at].period == sorted[at - 1].period
+  }
+
+  if has_repeat { none } else { sorted }
 }
 
 expect is_period(each("2024", "2024-Q4", "2024-03", "2024-W53", "2024-02-29"))
