@@ -1,6 +1,8 @@
 // A slow, plain version of the server, which shares no code with it. Each step keeps its own list
 // of the releases that the run has had, and a branch is a copy.
+import big
 
+// The value counts in millionths.
 pub data Row { series: Text, period: Text, value: Int }
 
 pub type Action =
@@ -14,6 +16,9 @@ pub type Action =
   | forecasts(run: Text, step: Size)
   | known(run: Text)
   | score(run: Text)
+  | status(run: Text)
+  | history(run: Text)
+  | runs
 
 pub fn Action.request(self) -> Text {
   match self {
@@ -27,11 +32,23 @@ pub fn Action.request(self) -> Text {
     :forecasts(run, step) => "FORECASTS {run} {step}"
     :known(run) => "KNOWN {run}"
     :score(run) => "SCORE {run}"
+    :status(run) => "STATUS {run}"
+    :history(run) => "HISTORY {run}"
+    :runs => "RUNS"
   }
 }
 
 fn lines(rows: [Row]) -> Text {
-  rows.map(row => "{row.series} {row.period} {row.value}\n").join("")
+  rows.map(row => "{row.series} {row.period} {decimal(row.value)}\n").join("")
+}
+
+fn decimal(millionths: Int) -> Text {
+  sign = if millionths < 0 { "-" } else { "" }
+  size = millionths.abs()
+  var text = "{sign}{size / 1_000_000}.{(size % 1_000_000).zero_pad(6)}"
+  while text.ends_with("0") { _ = text.pop() }
+
+  text.trim_suffix(".")
 }
 
 data Release { date: Text, name: Text, rows: List<Row> }
@@ -73,6 +90,15 @@ fn Model.apply(edit self, action: Action) -> Text {
     }
     :known(run) => @known(run)
     :score(run) => @score(run)
+    :status(run) => "OK {@status(run)}"
+    :history(run) => {
+      rows = List.filled_by(@last_step(run) + 1, number => "{@progress(run, number)}\n")
+      "{rows.join("")}OK steps={rows.size}"
+    }
+    :runs => {
+      rows = @runs.keys().sorted().map(run => "run={run} {@status(run)}\n")
+      "{rows.join("")}OK runs={rows.size}"
+    }
   }
 }
 
@@ -140,7 +166,16 @@ fn Model.finish(edit self, run: Str) -> Text {
     @run(run).steps.push(last)
   }
 
-  "{@place(run, @last_step(run))} forecasts=0{@run(run).parent}"
+  "OK {@status(run)}"
+}
+
+fn Model.status(self, run: Str) -> Text {
+  found = @runs.get(run) else fail Refused { code: "missing" }
+  @progress(run, @last_step(run)) + found.parent
+}
+
+fn Model.progress(self, run: Str, number: Size) -> Text {
+  "{@place(run, number).trim_prefix("OK ")} forecasts={@step(run, number).forecasts.size}"
 }
 
 fn Model.place(self, run: Str, number: Size) -> Text {
@@ -164,7 +199,7 @@ fn figure_lines(had: [Release], before: [Release]) -> Text {
   for index, release in had {
     for row in release.rows {
       if before.has(release) or not values(had[index + 1..], row).is_empty() { continue }
-      text.add("{row.series} {row.period} {row.value} {release.date}\n")
+      text.add("{row.series} {row.period} {decimal(row.value)} {release.date}\n")
     }
   }
 
@@ -195,11 +230,32 @@ fn Model.score(self, run: Str) -> Text {
 }
 
 fn measures(errors: [Int]) -> Text {
-  count = F64(errors.size)
-  bias = F64(errors.sum()) / count
-  mae = F64(errors.sum(error => error.abs())) / count
-  rmse = (F64(errors.sum(error => error * error)) / count).sqrt()
-  "n={errors.size} bias={rounded(bias)} mae={rounded(mae)} rmse={rounded(rmse)}"
+  bias = decimal(mean(errors))
+  mae = decimal(mean(errors.map(error => error.abs())))
+  "n={errors.size} bias={bias} mae={mae} rmse={decimal(root_mean_square(errors))}"
 }
 
-fn rounded(number: F64) -> Text { number.to_fixed(6).without_trailing_zeros() }
+fn mean(errors: [Int]) -> Int {
+  sum = errors.sum(error => i128(error))
+  count = i128(errors.size)
+  Int((2 * sum + if sum < 0 { -count } else { count }) / (2 * count))
+}
+
+// Finds the largest r for which (r - 1/2)² is at most the mean square, a bit at a time.
+fn root_mean_square(errors: [Int]) -> Int {
+  var sum = big.Nat.zero(), root = 0
+  for error in errors { sum = sum.add(square(2 * error)) }
+
+  count = big.Nat.from_u64(u64(errors.size))
+  for bit in reverse 0..61 {
+    trial = root + (1 << bit)
+    if square(2 * trial - 1).mul(count).compare(sum) <= 0 { root = trial }
+  }
+
+  root
+}
+
+fn square(number: Int) -> big.Nat {
+  size = big.Nat.from_u64(u64(number.abs()))
+  size.mul(size)
+}
