@@ -69,6 +69,16 @@ test "a line that isn't a command, or is too long, closes the connection" {
   })
 }
 
+test "a client may be silent for an hour between requests, and a minute within one" {
+  with_server(() => {
+    (sent, limit) = each(("RUNS", 1h), ("LOAD 2024-02-10 jan", 1m))
+    _ = write_bytes("client", "{sent}\n", 1s)
+    wait(limit - 5s)
+    expect not write_bytes("client", "", 1s).is_closed()
+    expect write_bytes("client", "", 10s).is_closed()
+  })
+}
+
 // ## Starting
 
 // January's arrivals are first put at 900, and then revised to 950 and to 940.
@@ -181,7 +191,7 @@ test "a step can be asked for again, and is the same whatever has happened since
     expect ask("NEXT a 0") == february
     expect ask("READ a 1") == february
     expect ask("STATUS a") == "OK step=1 date=2024-03-10 event=release:feb forecasts=1"
-    for word in ["-1", "1.0", "99999999999999999999"] {
+    for word in ["-1", "1.0", "999999999999999999", "99999999999999999999"] {
       expect ask("READ a {word}") == "ERR bad_step"
     }
   })
@@ -486,6 +496,32 @@ test "whatever fails, a release is loaded whole or not at all, and a confirmed o
     nothing = "OK step=0 date=2024-03-01 event=start"
     whole = "arrivals 2024-01 900 2024-02-10\ncpi 2024-01 1 2024-02-10\n{nothing}"
     expect known == whole or (known == nothing and reply != "OK loaded")
+  })
+}
+
+test "whatever fails, a change to a run is made whole or not at all, and a confirmed one is kept" {
+  set_time_limit(120s)
+  at_start = "OK step=0 date=2024-03-01 event=start"
+  (request, run, changed) = each(
+    ("START b 2024-03-01", "b", "{at_start} forecasts=0"),
+    ("BRANCH b a 0", "b", "{at_start} forecasts=0 parent=a:0"),
+    ("ACK a 0\ngdp 2031 2\ngdp 2032 3\nEND", "a", "{at_start} forecasts=2"),
+    ("FINISH a", "a", "OK step=1 date=2024-12-01 event=finish forecasts=0"),
+  )
+  with_server(() => {
+    start_island_run()
+    expect ack("a 0", "gdp 2030 1") == "OK forecasts=1"
+    unchanged = ask("STATUS {run}")
+    reply = simulate(() => ask(request))
+
+    status = ask_on("after", "STATUS {run}")
+    was_told = reply.contains("OK") or reply.contains("arrivals")
+    expect status == changed or (status == unchanged and not was_told)
+    expect not (reply == "ERR unsaved" and status == changed)
+
+    power_loss()
+    start([])
+    if status == changed { expect ask_on("later", "STATUS {run}") == changed }
   })
 }
 
