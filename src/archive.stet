@@ -159,6 +159,13 @@ pub spec fn Archive.looks_like(self, other: Archive, view: View) -> Bool {
   }
 }
 
+// Whether each release that there was still has just the figures that it had.
+pub spec fn Archive.keeps_releases(self, before: Archive) -> Bool {
+  every stamp: Stamp {
+    if before.has_release(stamp) { @agrees_at(before, stamp) }
+  }
+}
+
 // Whether every release and figure that was in the archive is still there, unchanged.
 pub fn Archive.only_adds_to(self, before: Archive) -> Bool {
   @releases.all_old_rows(before.releases, _ => false)

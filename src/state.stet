@@ -37,6 +37,9 @@ pub State is saved_state.Stored {
 
       // No figure is stored apart from a release, where it would be scored but never sent.
       proved require if before.archive.is_valid() { after.archive.is_valid() }
+
+      // No figure is added to a release once it's loaded.
+      proved require if before.archive.is_valid() { after.archive.keeps_releases(before.archive) }
     }
   }
 }
