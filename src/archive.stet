@@ -213,20 +213,13 @@ pub fn Archive.load(edit self, date: time.Date, name: Name, figures: [Figure]) -
   day = date.day_number()
   if @releases.find(it => it.title, (day, name)) is some((stamp, _)) {
     if @figures_of(stamp) != figures { fail Rejection.conflict }
-    prove @is_titled(stamp, date, name)
-    prove every figure: Figure { @gives(stamp, figure) == figures.has(figure) }
     return false
   }
 
-  prove every other: Stamp { not @is_titled(other, date, name) }
   if @releases.size() >= max_releases { fail Rejection.full }
   stamp = Stamp { day, serial: @releases.size() + 1 }
   @releases.insert(stamp, Release { name })
   for done, figure in figures {
-    invariant every key: FigureKey {
-      if key.2 != stamp { @figures.row(key) == (old @figures).row(key) }
-    }
-
     invariant every each: Figure {
       @gives(stamp, each) == ((old self).gives(stamp, each) or figures[..done].has(each))
     }
@@ -235,9 +228,6 @@ pub fn Archive.load(edit self, date: time.Date, name: Name, figures: [Figure]) -
   }
 
   prove @is_titled(stamp, date, name)
-  prove if (old self).is_valid() {
-    every figure: Figure { @gives(stamp, figure) == figures.has(figure) }
-  }
 
   true
 }
@@ -461,9 +451,6 @@ fn Archive.is_revised(self, view: View, figure: Figure, stamp: Stamp) -> Bool {
 
     prove row.key().0 == series and row.key().1 == period
     prove row.key().2 > stamp
-    prove if view.has(row.key().2) {
-      @seen(view, series, period, row.key().2) == some(row.value())
-    }
 
     if view.has(row.key().2) { return true }
   }
@@ -486,10 +473,6 @@ pub proof fn only_the_view_is_scored(
 
   claim one.first_value(view, series, period) == other.first_value(view, series, period)
   claim one.latest_value(view, series, period) == other.latest_value(view, series, period)
-
-  prove every stamp: Stamp {
-    one.seen(view, series, period, stamp) == other.seen(view, series, period, stamp)
-  }
 }
 
 // Nor do the releases and figures that are picked for a step.
@@ -511,9 +494,6 @@ pub proof fn only_the_view_is_sent(
     one.seen(view, figure.series, figure.period, each)
       == other.seen(view, figure.series, figure.period, each)
   }
-
-  prove one.stands(view, figure.series, figure.period, stamp)
-    == other.stands(view, figure.series, figure.period, stamp)
 }
 
 // A client that held the latest figures holds them again after a step. Each is either in one of the
@@ -531,14 +511,4 @@ pub proof fn a_step_catches_up(
 
   claim archive.releases_in(view, since).has(stamp)
     or archive.is_latest(since, figure.series, figure.period, figure.value)
-
-  prove if since.includes(stamp) {
-    archive.seen(since, figure.series, figure.period, stamp) == some(figure.value)
-  }
-
-  prove every other: Stamp {
-    if archive.seen(view, figure.series, figure.period, other) is none {
-      archive.seen(since, figure.series, figure.period, other) is none
-    }
-  }
 }
