@@ -87,23 +87,49 @@ is `unsaved` when nothing changed and `unsure` when it may have. Those two, `unk
 close the connection.
 
 ## What's proved, and what's tested
-These are proved, assuming that the store's library works as it says:
+These are proved, for each request from after it's parsed until its reply is worded:
+- **Loading.** A confirmed release is stored under its date with the figures that were sent, and no
+  others. No write changes it, adds to it or removes it.
 - **No looking ahead.** The figures that are picked for a run's step, or looked up for its score,
-  were published by the date of a step that it has received. A run starts on the date that it asked
-  for, and its date never goes back.
-- **Holding back.** A run that hasn't finished takes no step until it has given a forecast. Stepping
-  forward, unlike finishing, goes no further than the next release.
-- **Locked forecasts.** No write changes a step that a run has received, or the forecasts that it
-  gave for the step before.
-- **Branches.** A new branch has exactly its parent's steps and locked forecasts up to the branching
-  point, and no others.
-- A release is never changed or removed once it's loaded. That's also checked on every write.
+  were published by that step's date, and no later release affects which they are. A run starts on
+  the date that it asked for, and its date never goes back.
+- **The latest figures.** A run starts with every loaded release up to the end of its first day. NEXT
+  goes exactly to the next release and takes in any that were loaded behind the run, and FINISH takes
+  in them all. A step's figures are all those of its new releases that hadn't been revised by then,
+  and no others, so a client that held the latest figures holds them again.
+- **Holding back.** A run that hasn't finished takes no step until it has given a forecast.
+- **Locked forecasts.** An accepted ACK sets just the forecasts that were sent, and the next step
+  locks those. No write changes a step that a run has received, the forecasts that it locked, or its
+  figures, even by loading a release with an earlier date.
+- **Branches.** A new branch has exactly its parent's steps, figures and locked forecasts up to the
+  branching point, no others, and no forecasts pending. A request for one run leaves every other
+  run's place and pending forecasts alone.
+- **Valid requests are accepted.** Within the limits, the rules let through a new release, a START or
+  a BRANCH with a new name, an ACK of the current step for periods that the run has no figure for, and
+  then NEXT (if there's a later release) or FINISH. The store can still fail to save one.
+- **Scores.** Each of a run's forecasts, whether locked, inherited or pending, is counted once: as
+  scored if the run has a figure for it, and otherwise as waiting. Its errors go to its own series,
+  and are against the first and the latest figures that the run has. `bias` and `mae` are their exact
+  means, rounded to six places, and the sum of their squares is exact.
 
-The rest is only tested: reading requests and wording replies, that a step has every figure that it
-should and only the latest ones, which figures count as first and final, and a score's arithmetic.
-Those are compared with a plain model on random requests. Other tests race clients against each
-other, crash the server and fail its disk in mid-write, and send the built server the largest
-requests. The forms of names, periods and values are checked at run time, as they're read.
+The proofs assume that the store's library works as it says, and that the data was all written by
+this server, starting from an empty folder. They don't rule out a panic, which ends one connection.
+
+These are only tested:
+- Parsing requests, and wording and sending replies, including the order of rows and which code a
+  refusal has. So is which step a command's reply shows, and that KNOWN and BRANCH show all of it.
+- The division and square root in `rmse`.
+- That the same release is accepted again, and that a run with steps from 1,000 others can be branched.
+- That what's confirmed survives a crash, a power failure or a failing disk, for each kind of write.
+- That replies and refusals are word for word the same whatever is published after the run's date.
+  The one thing that a run can tell is whether there's a later release at all, by sending NEXT.
+- Races between clients, the limits on silence, and the largest requests, on the built server.
+
+Every command is also compared with a plain model on random requests, with values of any size, every
+kind of period, and dates from year 0 to 9999.
+
+The forms of names, periods and values are checked at run time, as they're read. Every write is also
+checked not to edit or remove a stored release or figure.
 
 ## The code
 | In src/ | Job |
@@ -111,7 +137,7 @@ requests. The forms of names, periods and values are checked at run time, as the
 | main, talk | Start the server, and handle each connection. |
 | protocol, commands, replies, rejection | Parse a request, carry it out, and word its reply. |
 | figures | Names, periods and values. |
-| archive | The releases, and the unchanging views through which runs read them. |
+| archive | The releases, and the unchanging views through which runs read them. Its lemmas are in proofs/archive. |
 | runs, lineage | Runs, their steps, and how a branch shares its parent's. |
 | scores, accuracy | Match forecasts to figures, and measure the errors. |
 | state | The stored data, and the rules for every change to it. |

@@ -25,6 +25,7 @@ pub data View { through: Stamp, loaded: Size }
 
 pub fn View.date(self) -> time.Date { @through.date() }
 
+// Claims use this and not `has`, so that a slip in the code doesn't change what they say.
 pub spec fn View.includes(self, stamp: Stamp) -> Bool {
   stamp <= @through and stamp.serial <= @loaded
 }
@@ -64,6 +65,8 @@ pub type Archive {
 pub Archive is store.Tables
 
 pub fn Archive.new() -> Archive { Archive {} }
+
+// ## Terms for claims and rules
 
 pub spec fn Archive.has_release(self, stamp: Stamp) -> Bool { @releases.row(stamp) is not none }
 
