@@ -441,11 +441,7 @@ fn Archive.is_revised(self, view: View, figure: Figure, stamp: Stamp) -> Bool {
 
   Figure { series, period, .. } = figure
   proof bounds_by_stamp(series, period, stamp)
-  proof bounds_by_stamp(series, period, view.through)
-  for row in @figures.all()
-      .under((series, period))
-      .after((series, period, stamp))
-      .through((series, period, view.through)) {
+  for row in @figures.all().under((series, period)).after((series, period, stamp)) {
     invariant every other: Stamp {
       if other > stamp and @seen(view, series, period, other) is not none {
         _rest.rows_left().get((series, period, other)) is not none
@@ -455,7 +451,9 @@ fn Archive.is_revised(self, view: View, figure: Figure, stamp: Stamp) -> Bool {
     prove row.key().0 == series and row.key().1 == period
     prove row.key().2 > stamp
 
-    if view.has(row.key().2) { return true }
+    later = row.key().2
+    if view.has(later) { return true }
+    if later > view.through { return false }
   }
 
   false
