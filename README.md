@@ -95,7 +95,7 @@ These are proved, for each request from after it's parsed until its reply is wor
   the date that it asked for, and its date never goes back.
 - **The latest figures.** A run starts with every loaded release up to the end of its first day. NEXT
   goes exactly to the next release and takes in any that were loaded behind the run, and FINISH takes
-  in them all. A step's figures are all those of its new releases that hadn't been revised by then,
+  them all in. A step's figures are all those of its new releases that hadn't been revised by then,
   and no others, so a client that held the latest figures holds them again.
 - **Holding back.** A run that hasn't finished takes no step until it has given a forecast.
 - **Locked forecasts.** An accepted ACK sets just the forecasts that were sent, and the next step
@@ -121,8 +121,8 @@ These are only tested:
 - The division and square root in `rmse`.
 - That the same release is accepted again, and that a run with steps from 1,000 others can be branched.
 - That what's confirmed survives a crash, a power failure or a failing disk, for each kind of write.
-- That replies and refusals are word for word the same whatever is published after the run's date.
-  The one thing that a run can tell is whether there's a later release at all, by sending NEXT.
+- That a run's replies and refusals are word for word the same whatever is published after its date.
+  A client can still learn of later releases through another run, or by trying to load one.
 - Races between clients, the limits on silence, and the largest requests, on the built server.
 
 Every command is also compared with a plain model on random requests, with values of any size, every
