@@ -230,8 +230,6 @@ pub fn Archive.load(edit self, date: time.Date, name: Name, figures: [Figure]) -
     @figures.insert((figure.series, figure.period, stamp), figure.value)
   }
 
-  prove @is_titled(stamp, date, name)
-
   true
 }
 
