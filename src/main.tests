@@ -60,6 +60,26 @@ test "a release that's cut off before END isn't loaded" {
   })
 }
 
+fn release_file(count: Size) -> Text {
+  List.filled_by(count, number => "LOAD 2024-02-10 r{number}\ncpi 2024-01 1\nEND\n").join("")
+}
+
+// The simulated network holds 64 KB each way.
+test "a long file of releases can be sent before any reply is read" {
+  set_time_limit(120s)
+  with_server(() => {
+    reply = write_bytes("loader", release_file(20_000), 2m)
+    expect reply.bytes().utf8_lossy().count("OK loaded\n") == 20_000
+  })
+}
+
+test "each release in a file is confirmed once it's saved, without waiting for those behind it" {
+  with_server(() => {
+    set_disk_fault(:slow(1s))
+    expect write_bytes("loader", release_file(10), 5s).bytes().utf8_lossy() == "OK loaded\n"
+  })
+}
+
 test "a line that isn't a command, or is too long, closes the connection" {
   with_server(() => {
     (line, code) = each(("HELLO", "unknown"), ("x".repeat(257), "long"))
