@@ -17,6 +17,9 @@ pub const options: listener.Options = listener.Options {
 }
 
 pub fn handle_connection(edit connection: listener.Connection) {
+  // No reply is held back, or written in a way that waits for the client without reading from it.
+  claim never uses listener.Connection.send except [listener.Connection.send_while_reading]
+
   loop {
     connection.mark_idle()  // A shutdown doesn't wait for a connection that is between requests.
     line = read_line(edit connection)
