@@ -17,6 +17,10 @@ exec 3<> /dev/tcp/127.0.0.1/7400
 cat samples/island.txt >&3
 head -n 4 <&3
 ```
+Each release gets its reply as soon as it's saved. A client may send 64 MB before it reads any, or
+less if the server is short of memory. With a larger file, read while you send, as by ending the
+`cat` line with `&`.
+
 Here is a run on those releases. The lines after `>` are the client's.
 ```text
 > START baseline 2024-03-01

@@ -12,6 +12,8 @@ import ./replies
 import ./runs { Runs }
 import ./state { database, State }
 
+const max_read_ahead = 64 << 20
+
 pub fn respond(edit connection: listener.Connection, request: Request) {
   // A change is only made for a request that asks for it, and with what that request says.
   claim before Archive.load(_, date, name, figures) { request == :load(date, name, figures) }
@@ -27,7 +29,7 @@ pub fn respond(edit connection: listener.Connection, request: Request) {
   match request {
     :load(date, name, figures) => {
       is_new = change(state => state.archive.load(date, name, figures))
-      connection.send(replies.ok(if is_new { "loaded" } else { "unchanged" }))
+      send(edit connection, replies.ok(if is_new { "loaded" } else { "unchanged" }))
     }
     :start(run, date) => {
       change(state => state.runs.start(run, date, state.archive))
@@ -39,7 +41,7 @@ pub fn respond(edit connection: listener.Connection, request: Request) {
     }
     :acknowledge(run, step, forecasts) => {
       change(state => state.runs.acknowledge(run, step, forecasts, state.archive))
-      connection.send(replies.ok("forecasts={forecasts.size}"))
+      send(edit connection, replies.ok("forecasts={forecasts.size}"))
     }
     :next(run, step) => {
       change(state => state.runs.advance(run, step, state.archive))
@@ -47,14 +49,15 @@ pub fn respond(edit connection: listener.Connection, request: Request) {
     }
     :finish(run) => {
       change(state => state.runs.finish(run, state.archive))
-      connection.send(replies.status(database.state().runs, run))
+      send(edit connection, replies.status(database.state().runs, run))
     }
     :read(run, step) => send_step(edit connection, run, step)
     :known(run) => send_figures(edit connection, run, database.state().runs.run(run).step, none)
-    :status(run) => connection.send(replies.status(database.state().runs, run))
+    :status(run) => send(edit connection, replies.status(database.state().runs, run))
     :forecasts(run, step) => {
       forecasts = database.state().runs.forecasts(run, step)
-      connection.send(replies.forecast_rows(forecasts) + replies.ok("forecasts={forecasts.size}"))
+      rows = replies.forecast_rows(forecasts)
+      send(edit connection, rows + replies.ok("forecasts={forecasts.size}"))
     }
     :score(run) =>
       send_report(edit connection, state => replies.score(state.runs, run, state.archive))
@@ -67,6 +70,12 @@ fn change<T: Copy + Owned>(apply: pure fn(edit State) -> T fails Rejection uses 
   database.change(rules.no_caller(), (state, _) => apply(edit state))
 }
 
+// Sends text at once. A client may write a whole file of requests before it reads any reply, so
+// this goes on reading while it waits, or each side would wait for the other.
+pub fn send(edit connection: listener.Connection, text: Str) {
+  connection.send_while_reading(text, max_read_ahead)
+}
+
 // Sends a reply that may take long to work out. Other clients are served meanwhile.
 fn send_report(
   edit connection: listener.Connection,
@@ -74,7 +83,7 @@ fn send_report(
 ) {
   state = database.state()
   reply = cores.compute(() => report(state)) else fail listener.EndReason.aborted
-  connection.send(reply)
+  send(edit connection, reply)
 }
 
 fn send_step(edit connection: listener.Connection, run: Name, number: Size) {
@@ -126,9 +135,9 @@ fn send_figures(edit connection: listener.Connection, run: Name, number: Size, s
     invariant every each in stamps[..done] { Archive.standing_figures(stamp: each) returned _ }
 
     vintages = database.state().archive.standing_figures(step.view, stamp)
-    connection.send(replies.vintage_rows(vintages))
+    send(edit connection, replies.vintage_rows(vintages))
     if not tasks.yield_now() { fail listener.EndReason.aborted }
   }
 
-  connection.send(replies.ok(replies.step_words(number, step)))
+  send(edit connection, replies.ok(replies.step_words(number, step)))
 }

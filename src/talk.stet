@@ -13,7 +13,8 @@ pub const options: listener.Options = listener.Options {
   request_read_timeout: 5m,
   shutdown_timeout: 4s,
   files_per_connection: 0,
-  memory_per_connection: 8 << 20,  // This is enough for the largest release.
+  // This is enough for the largest release. Reading ahead takes more only while there's plenty.
+  memory_per_connection: 8 << 20,
 }
 
 pub fn handle_connection(edit connection: listener.Connection) {
@@ -33,13 +34,13 @@ pub fn handle_connection(edit connection: listener.Connection) {
     commands.respond(edit connection, protocol.parse(line, rows)) catch e {
       match e {
         // The client may be speaking another protocol, so its later lines mustn't run as commands.
-        Rejection(:unknown) => return connection.send(replies.rejected(:unknown))
-        Rejection(reason) => connection.send(replies.rejected(reason))
+        Rejection(:unknown) => return commands.send(edit connection, replies.rejected(:unknown))
+        Rejection(reason) => commands.send(edit connection, replies.rejected(reason))
         listener.EndReason(reason) => fail reason
         error.Error(failure) => {
           // Requests that were sent behind this one may rely on it, so they aren't run.
           Log.line("can't save a change: {failure}")
-          return connection.send(replies.unsaved(failure))
+          return commands.send(edit connection, replies.unsaved(failure))
         }
       }
     }
