@@ -1,5 +1,6 @@
-// Runs the built server on the largest requests, with many clients at once. The test runner starts
-// this in an empty folder, with the program's path in PROGRAM and a free port in PORT.
+// Runs the built server on the largest requests, with many clients at once, and then with its
+// memory full. The test runner starts this in an empty folder, with the program's path in PROGRAM
+// and a free port in PORT.
 import exec
 import net
 import settings
@@ -67,18 +68,60 @@ fn check_too_long(port: net.Port, request: Str) {
   check(ask(edit connection, request)[0].starts_with("ERR long "), "one row too many")
 }
 
-fn main() {
+// Takes steps until the server has no memory for more, and then reads the run in every way.
+fn check_reads_when_full(port: net.Port) {
+  last = fill_with_forecasts(port)
+  check(last > 1_000, "filling the memory")
+
+  socket = net.connect("127.0.0.1", port)
+  var connection = listener.wrap_outgoing(socket.id(), 2m)
+  for request in [
+    "STATUS a", "RUNS", "HISTORY a", "KNOWN a", "READ a 1", "FORECASTS a 1", "SCORE a",
+  ] {
+    check(ask(edit connection, request).any(line => line.starts_with("OK ")), request)
+  }
+}
+
+// Returns the step at which a write was refused.
+fn fill_with_forecasts(port: net.Port) -> Int {
+  socket = net.connect("127.0.0.1", port)
+  var connection = listener.wrap_outgoing(socket.id(), 2m)
+  _ = ask(edit connection, "START a 1000-06-01")
+  for step in 0..8_000 {
+    year = 1000 + step
+    requests: List<Text> = [
+      "LOAD {year + 1}-01-15 annual\n{rows(1, year, "1")}",
+      "ACK a {step}\n{rows(forecast_count, year, "2")}",
+      "NEXT a {step}",
+    ]
+    for request in requests {
+      if ask(edit connection, request)[0].starts_with("ERR unsaved ") { return step }
+    }
+  }
+
+  panic("the memory never filled")
+}
+
+fn with_server<E>(port: net.Port, folder: Str, memory: Setting, checks: fn() fails E) {
   program = Env.get("PROGRAM") else panic("PROGRAM isn't set")
-  port = settings.port("PORT") else panic("PORT isn't set")
-  command = exec.any_program(program, ["--port", "{port}"])
-  :started(server) = exec.start(command, exec.Start { output: :pipe, error: :inherit })
-    else panic("the server didn't start")
+  command = exec.any_program(program, ["--port", "{port}", "--data", folder])
+  limit = exec.EnvVar { name: "STET_MEMORY", value: memory }
+  options = exec.Start { output: :pipe, error: :inherit, settings: [limit] }
+  :started(server) = exec.start(command, options) else panic("the server didn't start")
   if Exec.stream(server, :output)?.next() is none { panic("the server didn't start") }
 
-  load_all(port)
-  _ = tasks.map_index(client_count, index => replay(port, "run-{index}"))
-  check_too_long(port, "LOAD 2050-01-01 big\n{rows(release_size + 1, 2049, "1")}")
-  check_too_long(port, "ACK run-0 5\n{rows(forecast_count + 1, 2049, "1")}")
-
+  checks()
   check(exec.stop(server, :term, 10s) is :exited(0), "stopping")
+}
+
+fn main() {
+  port = settings.port("PORT") else panic("PORT isn't set")
+  with_server(port, "largest", "2G", () => {
+    load_all(port)
+    _ = tasks.map_index(client_count, index => replay(port, "run-{index}"))
+    check_too_long(port, "LOAD 2050-01-01 big\n{rows(release_size + 1, 2049, "1")}")
+    check_too_long(port, "ACK run-0 5\n{rows(forecast_count + 1, 2049, "1")}")
+  })
+
+  with_server(port, "full", "256M", () => check_reads_when_full(port))
 }
