@@ -6,6 +6,9 @@ import ./archive { Archive, View }
 import ./figures { Figure, Name, Period, Value }
 import ./runs { Runs }
 
+// This is several steps' worth of forecasts, and takes about a megabyte.
+const max_cached_outcomes = 4_000
+
 pub data SeriesScore { first: Errors = Errors.new(), latest: Errors = Errors.new() }
 
 data Outcome { first: Value, latest: Value }
@@ -107,6 +110,7 @@ pub fn score(runs: Runs, name: Name, archive: Archive) -> Score {
 
       invariant every key, found in outcomes { is_outcome(found, archive, view, key.0, key.1) }
 
+      if outcomes.size > max_cached_outcomes { outcomes.clear() }
       Figure { series, period, .. } = forecast
       found =
         outcomes.get_or_insert_by((series, period), () => outcome(archive, view, series, period))
