@@ -92,6 +92,7 @@ close the connection.
 
 ## What's proved, and what's tested
 These are proved, for each request from after it's parsed until its reply is worded:
+- **Confirming.** A write gets no OK, and no figures, until it has been accepted and saved.
 - **Loading.** A confirmed release is stored under its date with the figures that were sent, and no
   others. No write changes it, adds to it or removes it.
 - **No looking ahead.** The figures that are picked for a run's step, or looked up for its score,

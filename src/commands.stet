@@ -4,6 +4,7 @@ import cores
 import tasks
 import server/listener
 import server/rules
+import server/saved_state
 import ./archive { Archive, View }
 import ./figures { Name }
 import ./protocol { Request }
@@ -25,6 +26,10 @@ pub fn respond(edit connection: listener.Connection, request: Request) {
 
   claim before Runs.advance(_, run, step, _) { request == :next(run, step) }
   claim before Runs.finish(_, run, _) { request == :finish(run) }
+
+  // No reply is begun until the request's change has been made and saved.
+  claim before send(_, _) { is_saved(request) }
+  claim if succeeds { is_saved(request) }
 
   match request {
     :load(date, name, figures) => {
@@ -63,6 +68,19 @@ pub fn respond(edit connection: listener.Connection, request: Request) {
       send_report(edit connection, state => replies.score(state.runs, run, state.archive))
     :history(run) => send_report(edit connection, state => replies.history(state.runs, run))
     :runs => send_report(edit connection, state => replies.all_runs(state.runs))
+  }
+}
+
+// Whether the change that a request asks for, if any, has been accepted and then saved.
+spec fn is_saved(request: Request) -> Bool {
+  match request {
+    :load(_, _, _) => Archive.load returned _ and saved_state.Database.change returned _
+    :start(_, _) => Runs.start returned _ and saved_state.Database.change returned _
+    :branch(_, _, _) => Runs.branch returned _ and saved_state.Database.change returned _
+    :acknowledge(_, _, _) => Runs.acknowledge returned _ and saved_state.Database.change returned _
+    :next(_, _) => Runs.advance returned _ and saved_state.Database.change returned _
+    :finish(_) => Runs.finish returned _ and saved_state.Database.change returned _
+    else => true
   }
 }
 
