@@ -97,7 +97,8 @@ These are proved, for each request from after it's parsed until its reply is wor
   others. No write changes it, adds to it or removes it.
 - **No looking ahead.** The figures that are picked for a run's step, or looked up for its score,
   were published by that step's date, and no later release affects which they are. A run starts on
-  the date that it asked for, and its date never goes back.
+  the date that it asked for, and its date never goes back. Figures are picked only for the run and
+  step that a request is about, and a score only for the run that it names.
 - **The latest figures.** A run starts with every loaded release up to the end of its first day. NEXT
   goes exactly to the next release and takes in any that were loaded behind the run, and FINISH takes
   them all in. A step's figures are all those of its new releases that hadn't been revised by then,
@@ -122,7 +123,8 @@ this server, starting from an empty folder. They don't rule out a panic, which e
 
 These are only tested:
 - Parsing requests, and wording and sending replies, including the order of rows and which code a
-  refusal has. So is which step a command's reply shows, and that KNOWN and BRANCH show all of it.
+  refusal has. So is that a reply has every figure that it should, and what STATUS, HISTORY,
+  FORECASTS and RUNS show.
 - The division and square root in `rmse`.
 - That the same release is accepted again, and that a run with steps from 1,000 others can be branched.
 - That what's confirmed survives a crash, a power failure or a failing disk, for each kind of write.

@@ -11,6 +11,7 @@ import ./protocol { Request }
 import ./rejection { Rejection }
 import ./replies
 import ./runs { Runs }
+import ./scores
 import ./state { database, State }
 
 const max_read_ahead = 64 << 20
@@ -30,6 +31,27 @@ pub fn respond(edit connection: listener.Connection, request: Request) {
   // No reply is begun until the request's change has been made and saved.
   claim before send(_, _) { is_saved(request) }
   claim if succeeds { is_saved(request) }
+
+  // A reply has the figures of the run and step that were asked for. Another run may be far ahead.
+  claim before send_figures(_, name, number, since) {
+    match request {
+      :start(run, _) => name == run and number == 0
+      :next(run, step) => name == run and number == step + 1
+      :read(run, step) => name == run and number == step
+      :branch(run, _, step) => name == run and number == step and since is none
+      :known(run) => name == run
+        and since is none
+        and any Runs.run(_, asked) returned found { asked == run and number == found.step }
+      else => false
+    }
+  }
+
+  claim before scores.score(_, run, _) { request == :score(run) }
+
+  // Nothing else looks up figures, so nothing gets around those two claims.
+  claim never uses Archive.standing_figures except [send_figures]
+  claim never uses Archive.first_value except [scores.score, Runs.acknowledge]
+  claim never uses Archive.latest_value except [scores.score]
 
   match request {
     :load(date, name, figures) => {
