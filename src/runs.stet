@@ -270,12 +270,13 @@ pub fn Runs.acknowledge(
 // Makes sure that the run has the step after this one. If it has already, nothing changes, so a
 // client that lost the reply can ask again without skipping a release.
 pub fn Runs.advance(edit self, name: Name, number: Size, archive: Archive) {
-  // A new step goes as far as the next release, and no further.
+  // A new step goes as far as the next release, and no further. It doesn't finish the run.
   claim every next: Size {
     if succeeds and next == number + 1 and (old self).run(name).step == number {
       (old self).received(name, number) is some(last)
-        and archive.next_view(last.view) is some((view, _))
+        and archive.next_view(last.view) is some((view, release))
         and @received(name, next)?.view == view
+        and @received(name, next)?.event == :release(release)
     }
   }
 
