@@ -34,6 +34,17 @@ test "a release can be sent again, even after a power failure, but not with othe
   })
 }
 
+// It's compared with the stored one row by row, so the store has to sort names as the parser does.
+test "a release can be sent again when its names and periods begin with each other" {
+  names = ["a", "a-", "a.", "a0", "a_", "aa", "a".repeat(64)]
+  periods = ["2024", "2024-01", "2024-01-01", "2024-Q1", "2024-W01"]
+  rows = names.flat_map(name => periods.map(period => "{name} {period} 1"))
+  with_server(() => {
+    expect load("2025-02-10 all", rows.join("\n")) == "OK loaded"
+    expect load("2025-02-10 all", rows.reversed().join("\n")) == "OK unchanged"
+  })
+}
+
 test "a release with a mistake is rejected whole, and the connection carries on" {
   with_server(() => {
     good = "cpi 2024-01 1"
@@ -96,6 +107,18 @@ test "a client may be silent for an hour between requests, and a minute within o
     wait(limit - 5s)
     expect not write_bytes("client", "", 1s).is_closed()
     expect write_bytes("client", "", 10s).is_closed()
+  })
+}
+
+test "a request that trickles in has five minutes to arrive" {
+  with_server(() => {
+    _ = write_bytes("client", "LOAD 2024-02-10 jan\n", 1s)
+    for row in 1..=5 {
+      wait(55s)
+      expect not write_bytes("client", "cpi 2024-0{row} 1\n", 1s).is_closed()
+    }
+
+    expect write_bytes("client", "", 30s).is_closed()
   })
 }
 
@@ -484,6 +507,36 @@ test "another client can't read a step that's still being saved, and a shutdown 
       },
     )
     expect reply == february
+  })
+}
+
+// The second request changes nothing itself, but its answer rests on the first one's change.
+test "a request that repeats or clashes with an unsaved write isn't answered until that's saved" {
+  release = "LOAD 2025-01-10 dec\ngdp 2024 1\nEND"
+  (first, second, answer) = each(
+    (release, release, "OK unchanged"),
+    ("NEXT a 0", "NEXT a 0", february),
+    ("NEXT a 0", "ACK a 0\ngdp 2030 2\nEND", "ERR locked"),
+    ("FINISH a", "FINISH a", "OK step=1 date=2024-12-01 event=finish forecasts=0"),
+    ("BRANCH b a 0", "START b 2024-01-01", "ERR exists"),
+  )
+  loses_power = each(false, true)
+  with_server(() => {
+    start_island_run()
+    expect ack("a 0", "gdp 2030 1") == "OK forecasts=1"
+    set_disk_fault(:slow(2s))
+    (_, reply, _) = tasks.all(
+      () => ask(first),
+      () => {
+        wait(100ms)
+        ask_on("other", second)
+      },
+      () => {
+        wait(1s)
+        if loses_power { power_loss() }
+      },
+    )
+    expect reply == if loses_power { "" } else { answer }
   })
 }
 
