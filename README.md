@@ -58,7 +58,8 @@ OK step=1 date=2024-03-10 event=release:february
 
 ## The protocol
 A request is a line of words. LOAD and ACK are followed by one or more rows of `SERIES PERIOD VALUE`,
-and then `END`. A reply is any number of rows, and then `OK …` or `ERR CODE explanation`. A figure
+and then `END`. Every line needs its newline, even a file's last, or its request is dropped with no
+reply. A reply is any number of rows, and then `OK …` or `ERR CODE explanation`. A figure
 comes as `SERIES PERIOD VALUE PUBLISHED`, and replaces any that you hold for that series and period.
 A run belongs to no connection, so to resume one, ask for its STATUS or what's KNOWN to it.
 
@@ -69,7 +70,7 @@ A run belongs to no connection, so to resume one, ask for its STATUS or what's K
 | `ACK run step` | Sets the forecasts for the run's current step, in place of any that it had. |
 | `NEXT run step` | Locks that step's forecasts, and sends the next release. Asking again gets the same reply. |
 | `BRANCH run parent step` | Starts a run with the parent's history up to that step, which it has yet to acknowledge, and sends what was known there. |
-| `FINISH run` | Locks the current step's forecasts, ends the run's forecasting, and moves it past the last release. Send it again to take in releases loaded since. |
+| `FINISH run` | Locks the current step's forecasts, ends the run's forecasting, and moves it past the last release. It sends no figures, so READ the new step for those. Send it again to take in releases loaded since. |
 | `SCORE run` | Scores each series against the `first` figures, and against the `latest` that the run has, which are called `final` once it has finished. |
 | `READ run step` | Sends a step's figures again. |
 | `KNOWN run` | Sends the latest figure that the run has for each series and period. |
@@ -84,11 +85,12 @@ error and root mean square error. `waiting` counts the forecasts that the run ha
 - A value is within a trillion of 0, with up to six decimal places.
 - A line may have 256 bytes, a release 10,000 figures and an ACK 1,000 forecasts. There may be
   100,000 releases and 100,000 runs, and a branch may have steps from 1,000 others. It's all held in
-  memory, at about 100 bytes for each figure or forecast.
+  memory, at about 100 bytes for each figure or forecast, and for each run that a branch has steps
+  from. Once memory is three quarters full, writes are refused, and a very long reply may be cut off.
 
 src/rejection.stet lists the codes of a refused request. If the store can't take a write, the code
 is `unsaved` when nothing changed and `unsure` when it may have. Those two, `unknown` and `long`
-close the connection.
+close the connection, and so does `full` when it's the connection that there's no room for.
 
 ## What's proved, and what's tested
 These are proved, for each request from after it's parsed until its reply is worded:
@@ -119,7 +121,8 @@ These are proved, for each request from after it's parsed until its reply is wor
   means, rounded to six places, and the sum of their squares is exact.
 
 The proofs assume that the store's library works as it says, and that the data was all written by
-this server, starting from an empty folder. They don't rule out a panic, which ends one connection.
+this server, starting from an empty folder. They don't rule out a panic or a shortage of memory,
+either of which ends one connection.
 
 These are only tested:
 - Parsing requests, and wording and sending replies, including the order of rows and which code a
@@ -130,7 +133,8 @@ These are only tested:
 - That what's confirmed survives a crash, a power failure or a failing disk, for each kind of write.
 - That a run's replies and refusals are word for word the same whatever is published after its date.
   A client can still learn of later releases through another run, or by trying to load one.
-- Races between clients, the limits on silence, and the largest requests, on the built server.
+- Races between clients, the time limits, and sending a long file before reading any reply.
+- The largest requests, and reading and scoring a run once memory is full, on the built server.
 
 Every command is also compared with a plain model on random requests, with values of any size, every
 kind of period, and dates from year 0 to 9999.
