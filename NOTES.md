@@ -3,6 +3,9 @@
 ## Open questions
 SPEC.md is silent on these. Each has the answer that the program gives today.
 
+- **May a release have a figure for a period that begins after its date?** Yes, as a projection
+  would. So a release dated 2023 in mistake for 2024 is accepted too, and gives runs its figures a
+  year early, for good. Refusing such figures would catch that, and rule out projections.
 - **When may a run see its score against final figures?** A score gives away the figure that it's
   measured against. So a run is scored only on what it has received, and FINISH, which ends its
   forecasting for good, moves it to the end of the archive, where the latest figures are final.
@@ -13,12 +16,19 @@ SPEC.md is silent on these. Each has the answer that the program gives today.
 - **May a client forecast a revision?** No. A forecast of a period that the run already has a figure
   for is refused, since it would get a perfect score against the first figure.
 - **What if a release is loaded with a date that a run has passed?** The steps that the run has had
-  stay as they were, and it gets the late figures along with its next step.
+  stay as they were, and it gets the late figures along with its next step, which needs a later
+  release or FINISH. Until then it can forecast them, and is scored for it. Instead, a late release
+  could be a step of its own, or such forecasts could be left out of the score.
 - **Can a release that was loaded by mistake be withdrawn?** No, since runs may have received it. A
-  wrong value can be corrected by another release, but a wrong date can't.
+  wrong value can be revised by another release, but it stays the first figure in every score, even
+  if it's corrected on the same day. A wrong date can't be mended at all. Instead, a release could be
+  withdrawn from the runs that have yet to receive it.
+- **Should a refused ACK clear the step's earlier forecasts?** It doesn't, so a client that sends NEXT
+  without reading the refusal locks the earlier ones. Instead, NEXT could need another ACK.
 - **Who may load releases or use a run?** Anyone who can connect, so the server listens only on the
   loopback address. It guards against accidents: someone who wants to see the future can start a
-  second run at a later date.
+  second run at a later date, or step a branch ahead and then change its parent's forecasts. RUNS
+  shows everyone the date and release that each run has reached. Stopping that would need accounts.
 
 ## Rules that must always hold
 1. My run never receives a figure that was published after its current date, not even in a score.
