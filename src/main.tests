@@ -63,6 +63,53 @@ test "a release with a mistake is rejected whole, and the connection carries on"
   })
 }
 
+test "a release with a mistyped year is refused whole, and the connection carries on" {
+  rows = "cpi 2023-02 99\narrivals 2024-02 1000"
+  with_server(() => {
+    reply = write_bytes("client", "LOAD 2023-03-10 february\n{rows}\nEND\n", 10s)
+    expect reply.bytes().utf8_lossy().starts_with("ERR early ") and not reply.is_closed()
+    expect reply.bytes().contains("arrivals 2024-02") and not reply.bytes().contains("cpi")
+    expect ask("START a 2023-06-01") == "OK step=0 date=2023-06-01 event=start"
+    expect load("2024-03-10 february", rows) == "OK loaded"
+    expect load("2023-03-10 february", "{rows}\ncpi 2023-02 99") == "ERR duplicate"
+  })
+}
+
+test "a period may begin on its release's date, and not the day after" {
+  (period, eve, first_day) = each(
+    ("2024", "2023-12-31", "2024-01-01"),
+    ("2025", "2024-12-31", "2025-01-01"),
+    ("2024-Q2", "2024-03-31", "2024-04-01"),
+    ("2024-04", "2024-03-31", "2024-04-01"),
+    ("2024-W14", "2024-03-31", "2024-04-01"),
+    ("2024-04-01", "2024-03-31", "2024-04-01"),
+    ("2025-W01", "2024-12-29", "2024-12-30"),
+    ("2021-W01", "2021-01-03", "2021-01-04"),
+    ("2023-W53", "2023-12-31", "2024-01-01"),
+  )
+  with_server(() => {
+    expect load("{eve} flash", "cpi {period} 1") == "ERR early"
+    expect load("{first_day} flash", "cpi {period} 1") == "OK loaded"
+  })
+}
+
+test "a release may have figures for periods that haven't ended" {
+  rows = "cpi 2024 1\ncpi 2024-Q2 1\ncpi 2024-04 1\ncpi 2024-W14 1\ncpi 2024-04-01 1"
+  with_server(() => { expect load("2024-04-01 flash", rows) == "OK loaded" })
+}
+
+test "a mistake in any row, or a conflict, is reported ahead of an early figure" {
+  early = "arrivals 2024-02 1000"
+  with_server(() => {
+    expect load("2023-03-10 feb", "{early}\ncpi 2023-02") == "ERR arguments"
+    expect load("2023-03-10 feb", "{early}\nCPI 2023-02 1") == "ERR bad_name"
+    expect load("2023-03-10 feb", "{early}\ncpi 2023-2 1") == "ERR bad_period"
+    expect load("2023-03-10 feb", "{early}\ncpi 2023-02 x") == "ERR bad_value"
+    expect load("2023-03-10 feb", "cpi 2023-02 1") == "OK loaded"
+    expect load("2023-03-10 feb", early) == "ERR conflict"
+  })
+}
+
 test "a release that's cut off before END isn't loaded" {
   with_server(() => {
     expect ask_on("loader", "LOAD 2024-02-10 jan\ncpi 2024-01 1") == ""
