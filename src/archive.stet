@@ -3,7 +3,7 @@ part proofs/archive
 
 import time
 import server/store
-import ./figures { Figure, Name, Period, Value }
+import ./figures { Figure, first_day, Name, Period, Value }
 import ./rejection { Rejection }
 
 const max_releases = 100_000
@@ -166,6 +166,16 @@ pub spec fn Archive.looks_like(self, other: Archive, view: View) -> Bool {
 pub spec fn Archive.keeps_releases(self, before: Archive) -> Bool {
   every stamp: Stamp {
     if before.has_release(stamp) { @agrees_at(before, stamp) }
+  }
+}
+
+// Whether each figure that's been added is for a period that had begun by its release's date. Older
+// data may have figures that aren't, so this isn't part of `is_valid`.
+pub spec fn Archive.adds_nothing_early(self, before: Archive) -> Bool {
+  every key: FigureKey {
+    if @figures.row(key) is not none and before.figures.row(key) is none {
+      first_day(key.1) <= key.2.day
+    }
   }
 }
 

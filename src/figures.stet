@@ -35,6 +35,29 @@ fn is_between(digits: Str, first: Str, last: Str) -> Bool {
   digits.size == first.size and digits.bytes.all(c => c is '0'..='9') and first <= digits <= last
 }
 
+// Returns the number of the day on which a period begins. That isn't always a Date, since 9999-W53
+// begins in the year 10000.
+pub fn first_day(period: Period) -> Int {
+  if time.Date.parse(period) is some(date) { return date.day_number() }
+
+  (digits, rest) = period.cut('-')
+  year = number_in(digits)
+  part = rest else return first_of_month(year, 1)
+  if part.strip_prefix("Q") is some(quarter) {
+    first_of_month(year, 3 * number_in(quarter) - 2)
+  } else if part.strip_prefix("W") is some(week) {
+    time.Date { year, month: 1, day: 4 }.monday().day_number() + 7 * (number_in(week) - 1)
+  } else {
+    first_of_month(year, number_in(part))
+  }
+}
+
+fn first_of_month(year: Int, month: Int) -> Int { time.Date { year, month, day: 1 }.day_number() }
+
+fn number_in(digits: Str) -> Int {
+  digits.parse_digits(10) else panic("a period's numbers are checked as it's read")
+}
+
 // Returns the figures in order of series and period, or none if two are for the same ones.
 pub fn in_order(figures: [Figure]) -> List<Figure>? {
   claim if result is some(ordered) { is_permutation(ordered, figures) }

@@ -696,6 +696,17 @@ fn awkward_choices() -> Choices {
   }
 }
 
+// Most of those periods are too late for a release on the first dates, and most of these aren't.
+fn ancient_choices() -> Choices {
+  Choices {
+    ..awkward_choices(),
+    periods: [
+      "0000", "0000-01", "0000-01-01", "0000-W01", "1970-W01", "1999-12-31", "1999-W52", "2000",
+      "2024-02-29", "2024-03", "2024-W10", "9999-W53",
+    ],
+  }
+}
+
 fn Choices.value(self, edit rng: random.Rng) -> Int {
   if not @has_any_value { return (rng.below(20) - 5) * 1_000_000 }
   limit = 1_000.pow(rng.below(7))  // This is from a millionth to a trillion.
@@ -742,7 +753,7 @@ fn Choices.actions(self, edit rng: random.Rng, plain: Model) -> List<Action> {
 
 test "the server agrees with a plain model, even after a power failure, and no row is dated after its run" {
   set_time_limit(120s)
-  choices = each(plain_choices(), awkward_choices())
+  choices = each(plain_choices(), awkward_choices(), ancient_choices())
   var rng = random.new(each(0..40)), plain = Model.new()
   with_server(() => {
     var actions = List.filled_by(6, _ => choices.load(edit rng))

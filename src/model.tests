@@ -1,6 +1,7 @@
 // A slow, plain version of the server, which shares no code with it. Each step keeps its own list
 // of the releases that the run has had, and a branch is a copy.
 import big
+import time
 
 // The value counts in millionths.
 pub data Row { series: Text, period: Text, value: Int }
@@ -122,8 +123,18 @@ fn Model.run(edit self, run: Str) -> edit Run {
 fn Model.load(edit self, release: Release) -> Text {
   if @releases.has(release) { return "OK unchanged" }
   refuse_if(@releases.any(it => it.date == release.date and it.name == release.name), "conflict")
+  refuse_if(release.rows.any(row => not has_begun(row.period, release.date)), "early")
   @releases.insert(@releases.count(it => it.date <= release.date), release)
   "OK loaded"
+}
+
+// A period has begun unless it comes after the one of its kind that the date is in.
+fn has_begun(period: Str, date: Str) -> Bool {
+  day = time.Date.parse(date) else panic("an action's date is valid")
+  if period.contains("Q") { return period <= "{date[..4]}-Q{day.month.ceil_div(3)}" }
+  if not period.contains("W") { return period <= date[..period.size] }
+  (year, week) = day.iso_week()
+  year >= 0 and period <= "{year.zero_pad(4)}-W{week.zero_pad(2)}"
 }
 
 fn Model.add(edit self, name: Str, run: Run) -> Text {

@@ -40,6 +40,9 @@ pub State is saved_state.Stored {
 
       // No figure is added to a release once it's loaded.
       proved require if before.archive.is_valid() { after.archive.keeps_releases(before.archive) }
+
+      // **Nothing early.** No change stores a figure under a date before its period begins.
+      proved require after.archive.adds_nothing_early(before.archive)
     }
   }
 }
