@@ -3,9 +3,6 @@
 ## Open questions
 SPEC.md is silent on these. Each has the answer that the program gives today.
 
-- **May a release have a figure for a period that begins after its date?** Yes, as a projection
-  would. So a release dated 2023 in mistake for 2024 is accepted too, and gives runs its figures a
-  year early, for good. Refusing such figures would catch that, and rule out projections.
 - **When may a run see its score against final figures?** A score gives away the figure that it's
   measured against. So a run is scored only on what it has received, and FINISH, which ends its
   forecasting for good, moves it to the end of the archive, where the latest figures are final.
@@ -39,12 +36,18 @@ SPEC.md is silent on these. Each has the answer that the program gives today.
 5. After each step, I hold the latest figure that was known then for every series and period.
 6. Whatever the server has confirmed or delivered is still there after a crash.
 7. My scores compare the forecasts that I made with the first and the final figures, exactly.
+8. No release that I load has a figure for a period that hadn't begun by its date, and no other
+   release is refused as early.
+9. My existing data opens, even with an early release in it, and every run's figures, forecasts and
+   scores are as they were.
 
 ## Other rules
 - The releases of one day are separate steps, in the order that they were loaded. A run that starts
   on that day begins with all that have been loaded.
 - A release is known by its date and name. Sending it again with other figures is refused.
 - A request with a mistake in any row, or with two rows for one series and period, is refused whole.
+- `early` names the first such row in order of series and period. It comes after the refusals for a
+  mistake in a request, `conflict` and `OK unchanged`, and before `full`.
 - A forecast may be for any series and period that the run has no figure for, even one that's never
   published, since refusing it would tell the client what's coming.
 - FINISH needs the current step to be acknowledged, even after the last release.

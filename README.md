@@ -88,6 +88,16 @@ error and root mean square error. `waiting` counts the forecasts that the run ha
   memory, at about 100 bytes for each figure or forecast, and for each run that a branch has steps
   from. Once memory is three quarters full, writes are refused, and a very long reply may be cut off.
 
+A new release is refused whole if it has a figure for a period that begins after the release's date,
+so projections can't be loaded. The reply is `ERR early`, and names one such series and period. A
+period may begin on that very date, and needn't have ended. A year, quarter or month begins on its
+first day. Week 1 begins on the Monday on or before 4 January, and each later week seven days after
+the last, up to W53 in every year. An early release that's already stored is used like any other.
+
+**A wrong date that passes this check can't be told from a right one.** February's figures are
+accepted under 2024-02-10 in mistake for 2024-03-10, and runs then get them a month early. A release
+can't be withdrawn, so check the dates before you load.
+
 src/rejection.stet lists the codes of a refused request. If the store can't take a write, the code
 is `unsaved` when nothing changed and `unsure` when it may have. Those two, `unknown` and `long`
 close the connection, and so does `full` when it's the connection that there's no room for.
@@ -97,6 +107,9 @@ These are proved, for each request from after it's parsed until its reply is wor
 - **Confirming.** A write gets no OK, and no figures, until it has been accepted and saved.
 - **Loading.** A confirmed release is stored under its date with the figures that were sent, and no
   others. No write changes it, adds to it or removes it.
+- **Nothing early.** No write stores a figure under a date before its period's first day. A release is
+  refused as early just when it's new and has such a figure, and the refusal names one of those.
+  Working out a period's first day is only tested.
 - **No looking ahead.** The figures that are picked for a run's step, or looked up for its score,
   were published by that step's date, and no later release affects which they are. A run starts on
   the date that it asked for, and its date never goes back. Figures are picked only for the run and
@@ -112,9 +125,10 @@ These are proved, for each request from after it's parsed until its reply is wor
 - **Branches.** A new branch has exactly its parent's steps, figures and locked forecasts up to the
   branching point, no others, and no forecasts pending. A request for one run leaves every other
   run's place and pending forecasts alone.
-- **Valid requests are accepted.** Within the limits, the rules let through a new release, a START or
-  a BRANCH with a new name, an ACK of the current step for periods that the run has no figure for, and
-  then NEXT (if there's a later release) or FINISH. The store can still fail to save one.
+- **Valid requests are accepted.** Within the limits, the rules let through a new release that isn't
+  early, a START or a BRANCH with a new name, an ACK of the current step for periods that the run has
+  no figure for, and then NEXT (if there's a later release) or FINISH. The store can still fail to
+  save one.
 - **Scores.** Each of a run's forecasts, whether locked, inherited or pending, is counted once: as
   scored if the run has a figure for it, and otherwise as waiting. Its errors go to its own series,
   and are against the first and the latest figures that the run has. `bias` and `mae` are their exact
@@ -128,6 +142,9 @@ These are only tested:
 - Parsing requests, and wording and sending replies, including the order of rows and which code a
   refusal has. So is that a reply has every figure that it should, and what STATUS, HISTORY,
   FORECASTS and RUNS show.
+- The day on which a period begins, for every year, quarter, month and week from year 0 to 9999, and
+  for random days.
+- That older data with an early release in it opens, and is delivered and scored.
 - The division and square root in `rmse`.
 - That the same release is accepted again, and that a run with steps from 1,000 others can be branched.
 - That what's confirmed survives a crash, a power failure or a failing disk, for each kind of write.

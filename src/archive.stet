@@ -4,7 +4,7 @@ part proofs/archive
 import time
 import server/store
 import ./figures { Figure, first_day, Name, Period, Value }
-import ./rejection { Rejection }
+import ./rejection { Early, Rejection }
 
 const max_releases = 100_000
 
@@ -187,6 +187,10 @@ pub fn Archive.only_adds_to(self, before: Archive) -> Bool {
 
 // ## Loading
 
+spec fn have_begun(figures: [Figure], date: time.Date) -> Bool {
+  every figure in figures { first_day(figure.period) <= date.day_number() }
+}
+
 // Adds a release, whose figures are in order of series and period. Returns false if it's there
 // already, so that a file of releases can be sent again after a lost reply.
 pub fn Archive.load(edit self, date: time.Date, name: Name, figures: [Figure]) -> Bool {
@@ -216,10 +220,18 @@ pub fn Archive.load(edit self, date: time.Date, name: Name, figures: [Figure]) -
     identical(self, old self)
   }
 
-  // A release is added just when it's new and there's room.
+  // A release is added just when it's new, all of its periods have begun, and there's room.
   claim (succeeds and result)
     == ((old self).release_count() < 100_000
+      and have_begun(figures, date)
       and not any stamp: Stamp { (old self).is_titled(stamp, date, name) })
+
+  // It's refused as early just when it's new and a period hasn't begun, and such a row is named.
+  claim (fails Early)
+    == (not have_begun(figures, date)
+      and not any stamp: Stamp { (old self).is_titled(stamp, date, name) })
+  claim if fails Early { figure } { figures.has(figure) and not have_begun([figure], date) }
+  claim never fails Rejection.early
 
   claim if (old self).is_valid() { @is_valid() }
 
@@ -229,6 +241,7 @@ pub fn Archive.load(edit self, date: time.Date, name: Name, figures: [Figure]) -
     return false
   }
 
+  if figures.first_where(it => first_day(it.period) > day) is some(figure) { fail Early { figure } }
   if @releases.size() >= max_releases { fail Rejection.full }
   stamp = Stamp { day, serial: @releases.size() + 1 }
   @releases.insert(stamp, Release { name })

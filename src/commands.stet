@@ -8,7 +8,7 @@ import server/saved_state
 import ./archive { Archive, View }
 import ./figures { Name }
 import ./protocol { Request }
-import ./rejection { Rejection }
+import ./rejection { Early, Rejection }
 import ./replies
 import ./runs { Runs }
 import ./scores
@@ -106,7 +106,9 @@ spec fn is_saved(request: Request) -> Bool {
   }
 }
 
-fn change<T: Copy + Owned>(apply: pure fn(edit State) -> T fails Rejection uses nothing) -> T {
+fn change<T: Copy + Owned>(
+  apply: pure fn(edit State) -> T fails Rejection | Early uses nothing,
+) -> T {
   database.change(rules.no_caller(), (state, _) => apply(edit state))
 }
 

@@ -110,6 +110,33 @@ test "a mistake in any row, or a conflict, is reported ahead of an early figure"
   })
 }
 
+// The server wrote this before it refused early releases. It was sent `LOAD 2023-03-10 february`
+// with `arrivals 2024-02 1000`, and `START a 2023-06-01`. The log's padding has been cut off.
+const early_data = embed "../samples/early-data/"
+
+test "an early release that's already stored is kept, delivered and scored" {
+  paths = early_data.map(((name, _)) => "data/{name}")
+  var files = List<(Str, [u8])>()
+  for at, path in paths { files.push((path, early_data[at].1)) }
+
+  scenarios.run(main, settings: ["--port", "8090"], files: files, () => {
+    figure = "arrivals 2024-02 1000 2023-03-10"
+    expect ask("READ a 0") == "{figure}\nOK step=0 date=2023-06-01 event=start"
+    expect load("2023-03-10 february", "arrivals 2024-02 1000") == "OK unchanged"
+    expect load("2023-03-10 february", "arrivals 2024-02 1001") == "ERR conflict"
+    expect load("2024-04-10 march", "arrivals 2024-03 1200") == "OK loaded"
+
+    _ = ask("START b 2023-01-01")
+    place = "OK step=1 date=2023-03-10 event=release:february"
+    expect step("b 0", "arrivals 2024-02 1030") == "{figure}\n{place}"
+    expect ask("SCORE b") == """
+      arrivals first n=1 bias=30 mae=30 rmse=30
+      arrivals latest n=1 bias=30 mae=30 rmse=30
+      {place} scored=1 waiting=0
+      """
+  })
+}
+
 test "a release that's cut off before END isn't loaded" {
   with_server(() => {
     expect ask_on("loader", "LOAD 2024-02-10 jan\ncpi 2024-01 1") == ""
@@ -466,7 +493,11 @@ test "no reply or refusal depends on what's published after the run's date" {
   futures: List<List<(Str, Str)>> = [
     [],
     [("2024-03-11 next", "arrivals 2024-01 1\narrivals 2024-02 2\narrivals 2024-03 3")],
-    [("9999-12-31 last", "arrivals 2024-02 -7"), ("2024-04-10 new", "gdp 2030 5\ncpi 2024 1")],
+    [
+      ("9999-12-31 last", "arrivals 2024-02 -7"),
+      ("2024-04-10 new", "cpi 2024 1"),
+      ("2030-04-10 new", "gdp 2030 5"),
+    ],
   ]
   var transcripts = List<List<Text>>()
   for future in futures {

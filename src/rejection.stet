@@ -1,3 +1,5 @@
+import ./figures { Figure }
+
 // Why a request was rejected. The client gets "ERR", the case's name and the explanation.
 pub table Rejection | explanation: Str {
   unknown           | "there's no such command"
@@ -11,6 +13,7 @@ pub table Rejection | explanation: Str {
   long              | "a line is too long, or there are too many rows"
   duplicate         | "two rows have the same series and period"
   conflict          | "a release with that date and name has other figures"
+  early             | "a period begins after the release's date"
   exists            | "there's already a run with that name"
   missing           | "there's no run with that name"
   ahead             | "the run hasn't reached that step"
@@ -22,3 +25,6 @@ pub table Rejection | explanation: Str {
   deep              | "a branch can have steps from at most 1,000 other runs"
   full              | "the server has no room for that"
 }
+
+// A release was rejected as `early` because of this figure, which the reply names.
+pub data Early { figure: Figure }

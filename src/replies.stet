@@ -11,6 +11,10 @@ pub fn ok(details: Str) -> Text { "OK {details}\n" }
 
 pub fn rejected(reason: Rejection) -> Text { "ERR {reason.name} {reason.explanation}\n" }
 
+pub fn early(figure: Figure) -> Text {
+  "ERR early {Rejection.early.explanation}: {figure.series} {figure.period}\n"
+}
+
 pub fn unsaved(failure: error.Error) -> Text {
   if failure.had_no_effect() {
     "ERR unsaved the server can't save that now, and nothing has changed\n"

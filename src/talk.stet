@@ -4,7 +4,7 @@ import net
 import server/listener
 import ./commands
 import ./protocol
-import ./rejection { Rejection }
+import ./rejection { Early, Rejection }
 import ./replies
 
 pub const options: listener.Options = listener.Options {
@@ -36,6 +36,7 @@ pub fn handle_connection(edit connection: listener.Connection) {
         // The client may be speaking another protocol, so its later lines mustn't run as commands.
         Rejection(:unknown) => return commands.send(edit connection, replies.rejected(:unknown))
         Rejection(reason) => commands.send(edit connection, replies.rejected(reason))
+        Early { figure } => commands.send(edit connection, replies.early(figure))
         listener.EndReason(reason) => fail reason
         error.Error(failure) => {
           // Requests that were sent behind this one may rely on it, so they aren't run.
