@@ -1,4 +1,5 @@
 // These tests run the real main on a simulated network, disk and clock.
+import net
 import random
 import tasks
 import server/scenarios { power_loss, send_sigterm, set_disk_fault, start, wait, write_bytes }
@@ -193,6 +194,60 @@ test "a request that trickles in has five minutes to arrive" {
     }
 
     expect write_bytes("client", "", 30s).is_closed()
+  })
+}
+
+// ## Requests that are cut short
+
+const island_file: Str = embed "../samples/island.txt"
+const incomplete = "ERR incomplete every line needs its newline, and rows need their END\n"
+
+// What a client does once it has sent its last byte.
+type Ending = closes_sending_side | falls_silent
+
+// Sends text on a new connection, and returns all that arrives until the server closes it.
+fn send_last(text: Str, ending: Ending) -> Text {
+  socket = net.connect("127.0.0.1", 8090)
+  expect Net.write(socket, text) is :sent
+  if ending is :closes_sending_side { Net.shutdown(socket) } else { wait(61m) }
+
+  var received = List<u8>()
+  loop {
+    outcome = tasks.limit_waits(10s, () => Net.read(socket, edit received, 4096))
+    if outcome is :closed { return received.utf8_lossy() }
+    expect outcome is :ok(_)
+  }
+}
+
+test "a file without its last newline is told that its last release wasn't loaded" {
+  with_server(() => {
+    expect send_last(island_file.trim_end(), each(Ending.all))
+      == "OK loaded\n".repeat(3) + incomplete
+    expect send_last(island_file, :closes_sending_side)
+      == "OK unchanged\n".repeat(3) + "OK loaded\n"
+  })
+}
+
+test "an ACK or a NEXT that's cut short changes nothing, and blanks don't begin a request" {
+  with_server(() => {
+    ending = each(Ending.all)
+    _ = send_last(island_file, ending)
+    _ = send_last("START a 2024-03-01\nACK a 0\narrivals 2024-02 1030\nEND\n", ending)
+    expect send_last("ACK a 0\narrivals 2024-02 5\n", ending) == incomplete
+    expect send_last("NEXT a 0", ending) == incomplete
+    expect send_last("FORECASTS a 0\n\n  ", ending) == "arrivals 2024-02 1030\nOK forecasts=1\n"
+    expect ask("STATUS a") == "OK step=0 date=2024-03-01 event=start forecasts=1"
+  })
+}
+
+test "a client that falls silent within a request is told so after a minute" {
+  sent = each(island_file.trim_end(), "RUNS", "RUNS\nRUNS", "\n  RUNS", "RUNS\nACK a 0\n")
+  with_server(() => {
+    _ = write_bytes("client", sent, 1s)
+    wait(55s)
+    expect write_bytes("client", "", 1s).bytes().is_empty()
+    reply = write_bytes("client", "", 10s)
+    expect reply.bytes().utf8_lossy() == incomplete and reply.is_closed()
   })
 }
 
