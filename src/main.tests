@@ -193,7 +193,8 @@ test "a request that trickles in has five minutes to arrive" {
       expect not write_bytes("client", "cpi 2024-0{row} 1\n", 1s).is_closed()
     }
 
-    expect write_bytes("client", "", 30s).is_closed()
+    reply = write_bytes("client", "", 30s)
+    expect reply.bytes().utf8_lossy() == incomplete and reply.is_closed()
   })
 }
 
@@ -248,6 +249,51 @@ test "a client that falls silent within a request is told so after a minute" {
     expect write_bytes("client", "", 1s).bytes().is_empty()
     reply = write_bytes("client", "", 10s)
     expect reply.bytes().utf8_lossy() == incomplete and reply.is_closed()
+  })
+}
+
+test "wherever a session is cut, each request that had begun gets one reply, and only whole ones count" {
+  set_time_limit(120s)
+  rows: List<Row> = [Row { series: "x", period: "2024", value: 12_000_000 }]
+  actions: List<Action> = [
+    :load("2024-02-10", "r", rows),
+    :start("a", "2024-01-01"),
+    :ack("a", 0, rows),
+    :next("a", 0),
+    :branch("b", "a", 0),
+    :ack("b", 0, rows),
+    :finish("b"),
+    :runs,
+  ]
+  last = each(0..actions.size)
+  (gap, newline) = each(("", "\n"), (" \r\n\t ", "\r\n"))
+  texts = actions.map(action => gap + "{action.request()}\n".replace("\n", newline))
+  cut = each(0..texts[last].size)
+  ending = each(Ending.all)
+
+  var plain = Model.new()
+  answers = actions[..last].map(action => "{plain.reply(action)}\n").join("")
+  with_server(() => {
+    reply = send_last(texts[..last].join("") + texts[last][..cut], ending)
+    expect reply == answers + if cut > gap.size { incomplete } else { "" }
+    for action in [Action.runs, actions[last]] {
+      expect ask(action.request()) == plain.reply(action)
+    }
+  })
+}
+
+test "a shutdown gives no reply to a request that's still arriving" {
+  with_server(() => {
+    _ = write_bytes("client", each("RUNS", "LOAD 2024-02-10 jan\n"), 1s)
+    send_sigterm()
+    reply = write_bytes("client", "", 1s)
+    expect reply.bytes().is_empty() and reply.is_closed()
+  })
+}
+
+test "a browser gets no reply" {
+  with_server(() => {
+    expect send_last("POST / HTTP/1.1\r\n\r\nRUNS\n", each(Ending.all)) == ""
   })
 }
 
