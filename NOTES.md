@@ -40,6 +40,8 @@ SPEC.md is silent on these. Each has the answer that the program gives today.
    release is refused as early.
 9. My existing data opens, even with an early release in it, and every run's figures, forecasts and
    scores are as they were.
+10. A request that's cut short changes nothing, and I'm told so if I'm still listening, unless it's a
+    shutdown that cut it short.
 
 ## Other rules
 - The releases of one day are separate steps, in the order that they were loaded. A run that starts
@@ -58,4 +60,5 @@ SPEC.md is silent on these. Each has the answer that the program gives today.
   however far ahead it was. Results are rounded to six places, with a half going away from zero.
 - Runs are never removed, and a name can't be used twice.
 - A connection is closed after an hour of silence between requests, or a minute within one. A request
-  has five minutes to arrive.
+  has five minutes to arrive. Spaces with no newline after them get a request's time limits, but no
+  reply.

@@ -58,10 +58,10 @@ OK step=1 date=2024-03-10 event=release:february
 
 ## The protocol
 A request is a line of words. LOAD and ACK are followed by one or more rows of `SERIES PERIOD VALUE`,
-and then `END`. Every line needs its newline, even a file's last, or its request is dropped with no
-reply. A reply is any number of rows, and then `OK …` or `ERR CODE explanation`. A figure
-comes as `SERIES PERIOD VALUE PUBLISHED`, and replaces any that you hold for that series and period.
-A run belongs to no connection, so to resume one, ask for its STATUS or what's KNOWN to it.
+and then `END`. Every line needs its newline, even a file's last. A reply is any number of rows, and
+then `OK …` or `ERR CODE explanation`. A figure comes as `SERIES PERIOD VALUE PUBLISHED`, and replaces
+any that you hold for that series and period. A run belongs to no connection, so to resume one, ask
+for its STATUS or what's KNOWN to it.
 
 | Request | What it does |
 |-|-|
@@ -98,9 +98,15 @@ the last, up to W53 in every year. An early release that's already stored is use
 accepted under 2024-02-10 in mistake for 2024-03-10, and runs then get them a month early. A release
 can't be withdrawn, so check the dates before you load.
 
+If a request has begun, and you close your sending side or a time limit passes before it's complete,
+it changes nothing and gets `ERR incomplete`, after the replies to those before it. The limits are a
+minute of silence and five minutes in all. Blank lines and spaces don't begin a request. One that's
+cut short by a shutdown gets no reply.
+
 src/rejection.stet lists the codes of a refused request. If the store can't take a write, the code
-is `unsaved` when nothing changed and `unsure` when it may have. Those two, `unknown` and `long`
-close the connection, and so does `full` when it's the connection that there's no room for.
+is `unsaved` when nothing changed and `unsure` when it may have. Those two, `unknown`, `long` and
+`incomplete` close the connection, and so does `full` when it's the connection that there's no room
+for.
 
 ## What's proved, and what's tested
 These are proved, for each request from after it's parsed until its reply is worded:
@@ -150,6 +156,7 @@ These are only tested:
 - That what's confirmed survives a crash, a power failure or a failing disk, for each kind of write.
 - That a run's replies and refusals are word for word the same whatever is published after its date.
   A client can still learn of later releases through another run, or by trying to load one.
+- That a request that's cut short at any byte changes nothing, and gets `incomplete`.
 - Races between clients, the time limits, and sending a long file before reading any reply.
 - The largest requests, and reading and scoring a run once memory is full, on the built server.
 

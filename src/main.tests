@@ -210,7 +210,8 @@ type Ending = closes_sending_side | falls_silent
 fn send_last(text: Str, ending: Ending) -> Text {
   socket = net.connect("127.0.0.1", 8090)
   expect Net.write(socket, text) is :sent
-  if ending is :closes_sending_side { Net.shutdown(socket) } else { wait(61m) }
+  if ending is :closes_sending_side { Net.shutdown(socket) }
+  wait(if ending is :falls_silent { 61m } else { 1s })
 
   var received = List<u8>()
   loop {
@@ -226,6 +227,15 @@ test "a file without its last newline is told that its last release wasn't loade
       == "OK loaded\n".repeat(3) + incomplete
     expect send_last(island_file, :closes_sending_side)
       == "OK unchanged\n".repeat(3) + "OK loaded\n"
+  })
+}
+
+// The replies don't fit in the network, so the server is still waiting to send when the file ends.
+test "a long file that's cut short gets all of its other replies first" {
+  set_time_limit(120s)
+  with_server(() => {
+    reply = send_last(release_file(10_000).trim_end(), :closes_sending_side)
+    expect reply == "OK loaded\n".repeat(9_999) + incomplete
   })
 }
 

@@ -11,6 +11,7 @@ pub table Rejection | explanation: Str {
   bad_step          | "a step is a whole number from 0"
   empty             | "there has to be at least one row before END"
   long              | "a line is too long, or there are too many rows"
+  incomplete        | "every line needs its newline, and rows need their END"
   duplicate         | "two rows have the same series and period"
   conflict          | "a release with that date and name has other figures"
   early             | "a period begins after the release's date"

@@ -23,18 +23,12 @@ pub fn handle_connection(edit connection: listener.Connection) {
 
   loop {
     connection.mark_idle()  // A shutdown doesn't wait for a connection that is between requests.
-    line = read_line(edit connection)
-    if line.is_blank() { continue }
-    rows = if protocol.max_rows(line) is some(limit) {
-      read_rows(edit connection, limit)
-    } else {
-      []
-    }
-
-    commands.respond(edit connection, protocol.parse(line, rows)) catch e {
+    handle_request(edit connection) catch e {
       match e {
         // The client may be speaking another protocol, so its later lines mustn't run as commands.
         Rejection(:unknown) => return commands.send(edit connection, replies.rejected(:unknown))
+        Rejection(:incomplete) =>
+          return commands.send(edit connection, replies.rejected(:incomplete))
         Rejection(reason) => commands.send(edit connection, replies.rejected(reason))
         Early { figure } => commands.send(edit connection, replies.early(figure))
         listener.EndReason(reason) => fail reason
@@ -48,14 +42,28 @@ pub fn handle_connection(edit connection: listener.Connection) {
   }
 }
 
-fn read_line(edit connection: listener.Connection) -> Text {
-  connection.read_line(protocol.max_line_size).utf8_lossy()
+fn handle_request(edit connection: listener.Connection) {
+  line = read_line(edit connection, is_first: true)
+  if line.is_blank() { return }
+  rows = if protocol.max_rows(line) is some(limit) { read_rows(edit connection, limit) } else { [] }
+
+  commands.respond(edit connection, protocol.parse(line, rows))
+}
+
+// Reads one of a request's lines. If the client closes or runs out of time once the request has
+// begun, it's rejected as incomplete.
+fn read_line(edit connection: listener.Connection, is_first: Bool) -> Text {
+  connection.read_line(protocol.max_line_size).utf8_lossy() catch reason {
+    if reason is not :closed | :idle { fail reason }
+    if is_first and connection.buffered().utf8_lossy().is_blank() { fail reason }
+    fail Rejection.incomplete
+  }
 }
 
 fn read_rows(edit connection: listener.Connection, limit: Size) -> List<Text> {
   var rows = List<Text>()
   loop {
-    row = read_line(edit connection)
+    row = read_line(edit connection, is_first: false)
     if row.trim() == "END" { return rows }
     if rows.size == limit { fail listener.EndReason.too_long }
     rows.push(row)
