@@ -1,6 +1,6 @@
-// Runs the built server on the largest requests, with many clients at once, and then with its
-// memory full. The test runner starts this in an empty folder, with the program's path in PROGRAM
-// and a free port in PORT.
+// Runs the built server on the largest requests, with many clients at once, with its memory full,
+// and on a long run. The test runner starts this in an empty folder, with the program's path in
+// PROGRAM and a free port in PORT.
 import exec
 import net
 import settings
@@ -102,6 +102,40 @@ fn fill_with_forecasts(port: net.Port) -> Int {
   panic("the memory never filled")
 }
 
+// The forecasts that are pending at a long run's last step don't slow the reading of the others.
+fn check_long_run(port: net.Port) {
+  socket = net.connect("127.0.0.1", port)
+  var connection = listener.wrap_outgoing(socket.id(), 2m)
+  _ = ask(edit connection, "START a 2000-06-01")
+  for step in 0..20_000 {
+    _ = ask(edit connection, "LOAD 2001-01-15 r{step}\ncpi 2000 1\nEND")
+    _ = ask(edit connection, "ACK a {step}\n{rows(1, 2030, "1")}")
+    _ = ask(edit connection, "NEXT a {step}")
+  }
+
+  history_before = best_time(edit connection, "HISTORY a", "OK steps=20001")
+  score_before = best_time(edit connection, "SCORE a", "scored=0 waiting=20000")
+  _ = ask(edit connection, "ACK a 20000\n{rows(forecast_count, 2030, "1")}")
+  history = best_time(edit connection, "HISTORY a", "OK steps=20001")
+  score = best_time(edit connection, "SCORE a", "scored=0 waiting=21000")
+
+  // The margin is for a busy machine.
+  check(history < history_before * 3 + 20ms, "HISTORY went from {history_before} to {history}")
+  check(score < score_before * 3 + 20ms, "SCORE went from {score_before} to {score}")
+}
+
+fn best_time(edit connection: listener.Connection, request: Str, ending: Str) -> Duration {
+  var best: Duration = forever
+  for _ in 0..10 {
+    began = Clock.monotonic()
+    reply = ask(edit connection, request)
+    best = min(best, Clock.monotonic() - began)
+    check(reply[reply.size - 1].ends_with(ending), request)
+  }
+
+  best
+}
+
 fn with_server<E>(port: net.Port, folder: Str, memory: Setting, checks: fn() fails E) {
   program = Env.get("PROGRAM") else panic("PROGRAM isn't set")
   command = exec.any_program(program, ["--port", "{port}", "--data", folder])
@@ -124,4 +158,5 @@ fn main() {
   })
 
   with_server(port, "full", "256M", () => check_reads_when_full(port))
+  with_server(port, "long", "2G", () => check_long_run(port))
 }
