@@ -49,6 +49,9 @@ pub fn all_runs(runs: Runs) -> Text {
 }
 
 pub fn history(runs: Runs, name: Name) -> Text {
+  // The run and its pending forecasts are copied once, however many steps it has.
+  claim Runs.run.calls.size <= 1
+
   last = runs.run(name).step
   var rows = ""
   for number in 0..=last { rows.add("{progress_words(runs, name, number)}\n") }
@@ -57,6 +60,9 @@ pub fn history(runs: Runs, name: Name) -> Text {
 }
 
 pub fn score(runs: Runs, name: Name, archive: Archive) -> Text {
+  // The run and its pending forecasts are copied only a few times, however many steps it has.
+  claim Runs.run.calls.size <= 4
+
   number = runs.run(name).step
   step = runs.step(name, number)
   total = scores.score(runs, name, archive)
