@@ -158,7 +158,8 @@ These are only tested:
   A client can still learn of later releases through another run, or by trying to load one.
 - That a request that's cut short at any byte changes nothing, and gets `incomplete`.
 - Races between clients, the time limits, and sending a long file before reading any reply.
-- The largest requests, and reading and scoring a run once memory is full, on the built server.
+- The largest requests, and reading and scoring a run once memory is full, on the built server. So is
+  that pending forecasts don't slow HISTORY and SCORE on a run of 20,000 steps.
 
 Every command is also compared with a plain model on random requests, with values of any size, every
 kind of period, and dates from year 0 to 9999.

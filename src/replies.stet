@@ -4,7 +4,7 @@ import ./accuracy { Errors }
 import ./archive { Archive, Vintage }
 import ./figures { Figure, Name, Number }
 import ./rejection { Rejection }
-import ./runs { Runs, Step }
+import ./runs { Run, Runs, Step }
 import ./scores
 
 pub fn ok(details: Str) -> Text { "OK {details}\n" }
@@ -52,11 +52,11 @@ pub fn history(runs: Runs, name: Name) -> Text {
   // The run and its pending forecasts are copied once, however many steps it has.
   claim Runs.run.calls.size <= 1
 
-  last = runs.run(name).step
+  run = runs.run(name)
   var rows = ""
-  for number in 0..=last { rows.add("{progress_words(runs, name, number)}\n") }
+  for number in 0..=run.step { rows.add("{progress_words(runs, name, run, number)}\n") }
 
-  rows + ok("steps={last + 1}")
+  rows + ok("steps={run.step + 1}")
 }
 
 pub fn score(runs: Runs, name: Name, archive: Archive) -> Text {
@@ -88,13 +88,16 @@ fn accuracy_words(errors: Errors) -> Text {
 
 fn status_words(runs: Runs, name: Name) -> Text {
   run = runs.run(name)
-  progress = progress_words(runs, name, run.step)
+  progress = progress_words(runs, name, run, run.step)
   origin = run.origin else return progress
   "{progress} parent={origin.parent}:{origin.step}"
 }
 
-fn progress_words(runs: Runs, name: Name, number: Size) -> Text {
-  "{step_words(number, runs.step(name, number))} forecasts={runs.forecasts(name, number).size}"
+fn progress_words(runs: Runs, name: Name, run: Run, number: Size) -> Text {
+  proved require runs.holds(name, run)
+
+  step = runs.step_of(name, run, number)
+  "{step_words(number, step)} forecasts={runs.forecasts_of(name, run, number).size}"
 }
 
 fn figure_words(figure: Figure) -> Text {

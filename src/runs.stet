@@ -31,6 +31,8 @@ pub type Runs {
 
 pub Runs is store.Tables
 
+pub spec fn Runs.holds(self, name: Name, run: Run) -> Bool { @runs.row(name) == some(run) }
+
 // The step that a run has received under a number, if it has.
 pub spec fn Runs.received(self, name: Name, number: Size) -> Step? {
   run = @runs.row(name) else return none
@@ -147,6 +149,8 @@ pub proof fn new_runs_are_valid() {
 
 pub fn Runs.names(self) -> List<Name> { @runs.all().keys() }
 
+// Returns a copy of the run, with all of its pending forecasts. So to read many of its steps, call
+// this once, and pass the result to `step_of` and `forecasts_of`.
 pub fn Runs.run(self, name: Name) -> Run { @runs.get(name) else fail Rejection.missing }
 
 pub fn Runs.step(self, name: Name, number: Size) -> Step {
@@ -156,7 +160,12 @@ pub fn Runs.step(self, name: Name, number: Size) -> Step {
     @received(name, number) is none
   }
 
-  run = @run(name)
+  @step_of(name, @run(name), number)
+}
+
+pub fn Runs.step_of(self, name: Name, run: Run, number: Size) -> Step {
+  proved require @holds(name, run)
+
   if number > run.step { fail Rejection.ahead }
   @steps.get((run.lineage.owner(name, number), number))
     else panic("a run's steps are never removed")
@@ -176,9 +185,16 @@ pub fn Runs.forecasts(self, name: Name, number: Size) -> List<Figure> {
 
   claim if succeeds { result == @given(name, number) }
 
-  run = @run(name)
+  @forecasts_of(name, @run(name), number)
+}
+
+pub fn Runs.forecasts_of(self, name: Name, run: Run, number: Size) -> List<Figure> {
+  proved require @holds(name, run)
+
+  claim if succeeds { result == @given(name, number) }
+
   if number > run.step { fail Rejection.ahead }
-  if number == run.step { run.pending } else { @step(name, number + 1).earned_by }
+  if number == run.step { run.pending } else { @step_of(name, run, number + 1).earned_by }
 }
 
 // ## Changes

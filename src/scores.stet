@@ -86,13 +86,13 @@ pub fn score(runs: Runs, name: Name, archive: Archive) -> Score {
 
   claim succeeds == (runs.step_count(name) > 0)
 
-  last = runs.run(name).step
-  view = runs.step(name, last).view
+  run = runs.run(name)
+  view = runs.step(name, run.step).view
 
   // The same period is often forecast at many steps, and finding it may pass over many revisions.
   var outcomes = Map<(Name, Period), Outcome?>()
   var total = Score {}
-  for number in 0..last + 1 {
+  for number in 0..run.step + 1 {
     invariant total.entries.map(entry => entry.forecast) == runs.all_given(name, number)
     invariant every entry in total.entries {
       is_outcome(entry.outcome, archive, view, entry.forecast.series, entry.forecast.period)
@@ -100,7 +100,7 @@ pub fn score(runs: Runs, name: Name, archive: Archive) -> Score {
 
     invariant every key, found in outcomes { is_outcome(found, archive, view, key.0, key.1) }
 
-    forecasts = runs.forecasts(name, number)
+    forecasts = runs.forecasts_of(name, run, number)
     for done, forecast in forecasts {
       invariant total.entries.map(entry => entry.forecast)
         == runs.all_given(name, number) + forecasts[..done]
