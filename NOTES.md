@@ -1,31 +1,7 @@
 # Notes
 
 ## Open questions
-SPEC.md is silent on these. Each has the answer that the program gives today.
-
-- **When may a run see its score against final figures?** A score gives away the figure that it's
-  measured against. So a run is scored only on what it has received, and FINISH, which ends its
-  forecasting for good, moves it to the end of the archive, where the latest figures are final.
-- **What makes a figure final?** It's the latest one loaded for its series and period, by date of
-  publication. There's no way to mark one as final.
-- **May a client acknowledge a release without a forecast?** No. One that has nothing new to say
-  repeats its forecast, and each repeat is scored.
-- **May a client forecast a revision?** No. A forecast of a period that the run already has a figure
-  for is refused, since it would get a perfect score against the first figure.
-- **What if a release is loaded with a date that a run has passed?** The steps that the run has had
-  stay as they were, and it gets the late figures along with its next step, which needs a later
-  release or FINISH. Until then it can forecast them, and is scored for it. Instead, a late release
-  could be a step of its own, or such forecasts could be left out of the score.
-- **Can a release that was loaded by mistake be withdrawn?** No, since runs may have received it. A
-  wrong value can be revised by another release, but it stays the first figure in every score, even
-  if it's corrected on the same day. A wrong date can't be mended at all. Instead, a release could be
-  withdrawn from the runs that have yet to receive it.
-- **Should a refused ACK clear the step's earlier forecasts?** It doesn't, so a client that sends NEXT
-  without reading the refusal locks the earlier ones. Instead, NEXT could need another ACK.
-- **Who may load releases or use a run?** Anyone who can connect, so the server listens only on the
-  loopback address. It guards against accidents: someone who wants to see the future can start a
-  second run at a later date, or step a branch ahead and then change its parent's forecasts. RUNS
-  shows everyone the date and release that each run has reached. Stopping that would need accounts.
+There are none.
 
 ## Rules that must always hold
 1. My run never receives a figure that was published after its current date, not even in a score.
@@ -44,6 +20,23 @@ SPEC.md is silent on these. Each has the answer that the program gives today.
     shutdown that cut it short.
 
 ## Other rules
+- A run is scored only on what it has received, since a score gives away the figure that it's measured
+  against. It's scored against final figures once FINISH has ended its forecasting.
+- The final figure is the latest one loaded for its series and period, by date of publication. There's
+  no way to mark one as final.
+- A release can't be acknowledged without a forecast. A client that has nothing new to say repeats its
+  forecast, and each repeat is scored.
+- A forecast of a period that the run already has a figure for is refused, since it would get a
+  perfect score against the first figure.
+- A release that's loaded with a date that a run has passed leaves the run's steps as they were. The
+  run gets its figures with its next step, which needs a later release or FINISH. Until then it can
+  forecast them, and is scored for it.
+- A release can't be withdrawn, and its date can't be mended. A wrong value can be revised by another
+  release, but it stays the first figure in every score, even if it's corrected on the same day.
+- A refused ACK changes nothing, so a NEXT after it locks the step's earlier forecasts.
+- There are no accounts, so anyone who can connect may load releases or use any run, and RUNS shows
+  everyone where each has reached. The server guards against accidents: someone who wants to see the
+  future can start a later run, or step a branch ahead and then change its parent's forecasts.
 - The releases of one day are separate steps, in the order that they were loaded. A run that starts
   on that day begins with all that have been loaded.
 - A release is known by its date and name. Sending it again with other figures is refused.

@@ -598,6 +598,22 @@ test "a run is scored on the figures that it has received, and on final ones onc
   })
 }
 
+test "a forecast outlasts a refused ACK, and is scored on a late figure that was corrected that day" {
+  with_server(() => {
+    start_island_run()
+    expect load("2024-02-20 late", "gdp 2023 770") == "OK loaded"
+    expect load("2024-02-20 fix", "gdp 2023 77") == "OK loaded"
+    expect ack("a 0", "gdp 2023 80") == "OK forecasts=1"
+    expect ack("a 0", "gdp 2023 1\narrivals 2024-01 1") == "ERR published"
+    _ = ask("NEXT a 0")
+    expect ask("SCORE a") == """
+      gdp first n=1 bias=-690 mae=690 rmse=690
+      gdp latest n=1 bias=3 mae=3 rmse=3
+      OK step=1 date=2024-03-10 event=release:feb scored=1 waiting=0
+      """
+  })
+}
+
 // ## What a run can't tell
 
 test "no reply or refusal depends on what's published after the run's date" {
