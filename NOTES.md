@@ -18,6 +18,12 @@ There are none.
    scores are as they were.
 10. A request that's cut short changes nothing, and I'm told so if I'm still listening, unless it's a
     shutdown that cut it short.
+11. A comparison is fair: both runs are measured on forecasts of the same things, made on the same
+    dates, against the same figures. Swapping the runs only swaps the numbers.
+12. Each of my run's forecasts is exactly one of scored, waiting and superseded, and HORIZONS
+    summarizes exactly the errors that ERRORS lists.
+13. HORIZONS, ERRORS and COMPARE use a figure only if every run named in the request has taken in its
+    release.
 
 ## Other rules
 - A run is scored only on what it has received, since a score gives away the figure that it's measured
@@ -25,7 +31,7 @@ There are none.
 - The final figure is the latest one loaded for its series and period, by date of publication. There's
   no way to mark one as final.
 - A release can't be acknowledged without a forecast. A client that has nothing new to say repeats its
-  forecast, and each repeat is scored.
+  forecast. SCORE counts each repeat, and HORIZONS and ERRORS only the last at each horizon.
 - A forecast of a period that the run already has a figure for is refused, since it would get a
   perfect score against the first figure.
 - A release that's loaded with a date that a run has passed leaves the run's steps as they were. The
@@ -49,8 +55,15 @@ There are none.
 - After the last release NEXT is refused, and the forecasts can still be replaced. The run can go on
   once a later release is loaded.
 - A finished run can still be branched. The branch can forecast if it leaves before the finish.
-- A score includes the forecasts that a branch inherits, and gives every forecast the same weight,
+- SCORE includes the forecasts that a branch inherits, and gives every forecast the same weight,
   however far ahead it was. Results are rounded to six places, with a half going away from zero.
+- In a year of 52 weeks, W53 has the same horizon as the next year's W01. They're still two periods,
+  so neither supersedes the other, pairs with it or is scored against its figure.
+- A pending forecast supersedes and pairs like any other, until an ACK replaces it.
+- COMPARE pairs forecasts by date, whatever each run knew. One may have had more of that day's
+  releases, or a release that was loaded behind the other.
+- Two finished runs are compared on figures that are called `final`, even if one finished before a
+  revision was loaded. That revision is left out until both have taken it in by FINISH.
 - Runs are never removed, and a name can't be used twice.
 - A connection is closed after an hour of silence between requests, or a minute within one. A request
   has five minutes to arrive. Spaces with no newline after them get a request's time limits, but no
