@@ -10,6 +10,8 @@ pub type Name = Text where is_name(it)
 // miss its figure by writing the period another way.
 pub type Period = Text where is_period(it)
 
+pub type Unit = year | quarter | month | week | day
+
 pub type Number = Decimal(6)
 pub type Value = Number where -1_000_000_000_000 <= it <= 1_000_000_000_000
 
@@ -33,6 +35,13 @@ fn is_period(text: Str) -> Bool {
 
 fn is_between(digits: Str, first: Str, last: Str) -> Bool {
   digits.size == first.size and digits.bytes.all(c => c is '0'..='9') and first <= digits <= last
+}
+
+pub fn unit_of(period: Period) -> Unit {
+  part = period.cut('-').1 else return :year
+  if part.starts_with("Q") { return :quarter }
+  if part.starts_with("W") { return :week }
+  if part.has('-') { :day } else { :month }
 }
 
 // Returns the number of the day on which a period begins. That isn't always a Date, since 9999-W53
