@@ -11,7 +11,17 @@ const max_cached_outcomes = 4_000
 
 pub data SeriesScore { first: Errors = Errors.new(), latest: Errors = Errors.new() }
 
-data Outcome { first: Value, latest: Value }
+pub data Outcome { first: Value, latest: Value }
+
+// Finds the outcomes in one view. The same period is often forecast at many steps, and finding it
+// may pass over many revisions, so recent answers are kept.
+pub type Outcomes {
+  pub readonly archive: read Archive,
+  pub readonly view: View,
+  cache: Map<(Name, Period), Outcome?> = Map(),
+}
+  claim every key, found in @cache { is_outcome(found, @archive, @view, key.0, key.1) }
+
 data Entry { forecast: Figure, outcome: Outcome? }
 
 pub type Score {
@@ -51,7 +61,7 @@ spec fn Entry.error(self, series: Name, figure: Value?) -> [Int] {
 }
 
 // Whether these are the first and the latest figures in the view, or there are none to be found.
-spec fn is_outcome(
+pub spec fn is_outcome(
   found: Outcome?,
   archive: Archive,
   view: View,
@@ -89,16 +99,13 @@ pub fn score(runs: Runs, name: Name, archive: Archive) -> Score {
   run = runs.run(name)
   view = runs.step(name, run.step).view
 
-  // The same period is often forecast at many steps, and finding it may pass over many revisions.
-  var outcomes = Map<(Name, Period), Outcome?>()
+  var outcomes = Outcomes.new(archive, view)
   var total = Score {}
   for number in 0..run.step + 1 {
     invariant total.entries.map(entry => entry.forecast) == runs.all_given(name, number)
     invariant every entry in total.entries {
       is_outcome(entry.outcome, archive, view, entry.forecast.series, entry.forecast.period)
     }
-
-    invariant every key, found in outcomes { is_outcome(found, archive, view, key.0, key.1) }
 
     forecasts = runs.forecasts_of(name, run, number)
     for done, forecast in forecasts {
@@ -108,17 +115,20 @@ pub fn score(runs: Runs, name: Name, archive: Archive) -> Score {
         is_outcome(entry.outcome, archive, view, entry.forecast.series, entry.forecast.period)
       }
 
-      invariant every key, found in outcomes { is_outcome(found, archive, view, key.0, key.1) }
-
-      if outcomes.size > max_cached_outcomes { outcomes.clear() }
-      Figure { series, period, .. } = forecast
-      found =
-        outcomes.get_or_insert_by((series, period), () => outcome(archive, view, series, period))
-      total.add(forecast, found)
+      total.add(forecast, outcomes.find(forecast.series, forecast.period))
     }
   }
 
   total
+}
+
+pub fn Outcomes.new(archive: Archive, view: View) -> Outcomes { Outcomes { archive, view } }
+
+pub fn Outcomes.find(edit self, series: Name, period: Period) -> Outcome? {
+  claim is_outcome(result, @archive, @view, series, period)
+
+  if @cache.size > max_cached_outcomes { @cache.clear() }
+  @cache.get_or_insert_by((series, period), () => outcome(@archive, @view, series, period))
 }
 
 fn outcome(archive: Archive, view: View, series: Name, period: Period) -> Outcome? {
