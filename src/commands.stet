@@ -6,6 +6,7 @@ import server/listener
 import server/rules
 import server/saved_state
 import ./archive { Archive, View }
+import ./assessments
 import ./figures { Name }
 import ./protocol { Request }
 import ./rejection { Early, Rejection }
@@ -47,11 +48,12 @@ pub fn respond(edit connection: listener.Connection, request: Request) {
   }
 
   claim before scores.score(_, run, _) { request == :score(run) }
+  claim before assessments.assess(_, run, _) { request == :horizons(run) }
 
-  // Nothing else looks up figures, so nothing gets around those two claims.
+  // Nothing else looks up figures, so nothing gets around those claims.
   claim never uses Archive.standing_figures except [send_figures]
-  claim never uses Archive.first_value except [scores.score, Runs.acknowledge]
-  claim never uses Archive.latest_value except [scores.score]
+  claim never uses Archive.first_value except [scores.score, assessments.assess, Runs.acknowledge]
+  claim never uses Archive.latest_value except [scores.score, assessments.assess]
 
   match request {
     :load(date, name, figures) => {
@@ -88,6 +90,8 @@ pub fn respond(edit connection: listener.Connection, request: Request) {
     }
     :score(run) =>
       send_report(edit connection, state => replies.score(state.runs, run, state.archive))
+    :horizons(run) =>
+      send_report(edit connection, state => replies.horizons(state.runs, run, state.archive))
     :history(run) => send_report(edit connection, state => replies.history(state.runs, run))
     :runs => send_report(edit connection, state => replies.all_runs(state.runs))
   }

@@ -12,7 +12,7 @@ pub fn horizon_of(period: Period, date: time.Date) -> Horizon {
 
 // Numbers a unit's periods consecutively, and returns the number of the one that contains a day.
 // Weeks don't go by dates, since the first begins before the year 0, and the last after 9999.
-fn ordinal(unit: Unit, day: Int) -> Int {
+pub fn ordinal(unit: Unit, day: Int) -> Int {
   match unit {
     :year => month_ordinal(day) / 12
     :quarter => month_ordinal(day) / 3

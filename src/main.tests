@@ -614,6 +614,81 @@ test "a forecast outlasts a refused ACK, and is scored on a late figure that was
   })
 }
 
+// ## Horizons
+
+fn load_island_file() {
+  expect ask(island_file) == "OK loaded\n".repeat(4).trim_end()
+}
+
+// Takes the run "a" through the sample's releases. It forecasts February twice during that month.
+fn finish_sample_run() {
+  load_island_file()
+  _ = ask("START a 2024-02-01")
+  expect ack("a 0", "arrivals 2024-01 880\narrivals 2024-02 900") == "OK forecasts=2"
+  _ = ask("NEXT a 0")
+  _ = step("a 1", "arrivals 2024-02 970")
+  expect ack("a 2", "arrivals 2024-03 1160\narrivals 2024-04 1300") == "OK forecasts=2"
+  _ = ask("FINISH a")
+}
+
+test "each horizon is scored apart, on the last forecast of each period at that horizon" {
+  with_server(() => {
+    finish_sample_run()
+    expect ask("SCORE a").ends_with("scored=4 waiting=1")
+    expect ask("HORIZONS a") == """
+      arrivals month h=-1 first n=1 bias=-20 mae=20 rmse=20
+      arrivals month h=-1 final n=1 bias=-60 mae=60 rmse=60
+      arrivals month h=0 first n=2 bias=-35 mae=35 rmse=35.355339
+      arrivals month h=0 final n=2 bias=-5 mae=65 rmse=65.192024
+      OK scored=3 waiting=1 superseded=1
+      """
+  })
+}
+
+test "horizons are sorted by unit and then by number, and W53 may share one with W01" {
+  periods = [
+    "2025", "2025-Q1", "2024-11", "2025-02", "2025-10", "2024-W53", "2025-W01", "2025-W02",
+    "2025-03-01",
+  ]
+  groups = [
+    ("year h=1", 1),
+    ("quarter h=1", 1),
+    ("month h=-1", 1),
+    ("month h=2", 1),
+    ("month h=10", 1),
+    ("week h=0", 2),
+    ("week h=1", 1),
+    ("day h=60", 1),
+  ]
+  with_server(() => {
+    expect load("2026-01-01 all", periods.map(it => "x {it} 1").join("\n")) == "OK loaded"
+    _ = ask("START u 2024-12-31")
+    expect ack("u 0", periods.map(it => "x {it} 3").join("\n")) == "OK forecasts=9"
+    _ = ask("FINISH u")
+
+    ending = "OK scored=9 waiting=0 superseded=0"
+    rows = groups.flat_map(((group, count)) => {
+      ["first", "final"].map(which => "x {group} {which} n={count} bias=2 mae=2 rmse=2\n")
+    })
+
+    expect ask("HORIZONS u") == rows.join("") + ending
+  })
+}
+
+test "a report is refused for its words, then its names, then a missing run" {
+  with_server(() => {
+    finish_sample_run()
+    for (request, code) in [
+      ("HORIZONS", "arguments"),
+      ("HORIZONS A b", "arguments"),
+      ("HORIZONS A", "bad_name"),
+      ("HORIZONS nobody", "missing"),
+    ] {
+      expect ask(request) == "ERR {code}"
+    }
+  })
+}
+
 // ## What a run can't tell
 
 test "no reply or refusal depends on what's published after the run's date" {
@@ -655,6 +730,7 @@ fn replay_to_february() -> List<Text> {
   ]
   questions = [
     "KNOWN a", "READ a 1", "READ a 2", "FORECASTS a 1", "SCORE a", "STATUS a", "HISTORY a", "RUNS",
+    "HORIZONS a",
   ]
   var replies = List<Text>()
   for move in moves {
@@ -897,14 +973,15 @@ fn Choices.actions(self, edit rng: random.Rng, plain: Model) -> List<Action> {
   any_step = rng.below(plain.last_step(run) + 2)
   number = if rng.below(5) == 0 { any_step } else { plain.last_step(run) }
   acknowledge = Action.ack(run, number, @rows(edit rng, 3 + rng.below(6)))
+  reports: List<Action> = [:score(run), :horizons(run)]
   match rng.below(30) {
     0..=3 => [@load(edit rng)]
     4 => [:start(run, @dates[rng.below(5)])]
     5..=7 => [:branch(other, run, any_step), :history(other), :runs]
-    8 => [acknowledge, :finish(run), :score(run)]
+    8 => [acknowledge, :finish(run)][..] + reports
     9 => [acknowledge, :status(run)]
     10 => [:next(run, number)]
-    11..=16 => [:read(run, any_step), :forecasts(run, any_step), :known(run), :score(run)]
+    11..=16 => [Action.read(run, any_step), :forecasts(run, any_step), :known(run)][..] + reports
     else => [acknowledge, :next(run, number)]
   }
 }

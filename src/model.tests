@@ -17,6 +17,7 @@ pub type Action =
   | forecasts(run: Text, step: Size)
   | known(run: Text)
   | score(run: Text)
+  | horizons(run: Text)
   | status(run: Text)
   | history(run: Text)
   | runs
@@ -33,6 +34,7 @@ pub fn Action.request(self) -> Text {
     :forecasts(run, step) => "FORECASTS {run} {step}"
     :known(run) => "KNOWN {run}"
     :score(run) => "SCORE {run}"
+    :horizons(run) => "HORIZONS {run}"
     :status(run) => "STATUS {run}"
     :history(run) => "HISTORY {run}"
     :runs => "RUNS"
@@ -91,6 +93,7 @@ fn Model.apply(edit self, action: Action) -> Text {
     }
     :known(run) => @known(run)
     :score(run) => @score(run)
+    :horizons(run) => @horizons(run)
     :status(run) => "OK {@status(run)}"
     :history(run) => {
       rows = List.filled_by(@last_step(run) + 1, number => "{@progress(run, number)}\n")
@@ -239,6 +242,85 @@ fn Model.score(self, run: Str) -> Text {
 
   "{text}{@place(run, number)} scored={scored.size} waiting={forecasts.size - scored.size}"
 }
+
+// ## Horizons
+
+const units: List<Text> = ["year", "quarter", "month", "week", "day"]
+
+// A series, a unit's place in `units`, and a horizon.
+type Group = (Text, Int, Int)
+
+data Made { row: Row, step: Size, date: Text, group: Group }
+
+fn group_of(row: Row, date: Str) -> Group {
+  today = time.Date.parse(date) else panic("an action's date is valid")
+  years = number(row.period[..4]) - today.year
+  (unit, horizon) = if row.period.size == 4 {
+    (0, years)
+  } else if row.period.contains("Q") {
+    (1, 4 * years + number(row.period[6..]) - today.month.ceil_div(3))
+  } else if row.period.contains("W") {
+    january_4 = time.Date { year: today.year + years, month: 1, day: 4 }
+    (3, (monday_of(january_4) - monday_of(today)) / 7 + number(row.period[6..]) - 1)
+  } else if time.Date.parse(row.period) is some(day) {
+    (4, day.day_number() - today.day_number())
+  } else {
+    (2, 12 * years + number(row.period[5..]) - today.month)
+  }
+
+  (row.series, unit, horizon)
+}
+
+fn number(digits: Str) -> Int { digits.to_int() else panic("an action's periods are valid") }
+fn monday_of(date: time.Date) -> Int { date.day_number() - (date.weekday() - 1) }
+fn heading(group: Group) -> Text { "{group.0} {units[group.1]} h={group.2}" }
+
+fn groups(forecasts: [Made]) -> List<Group> {
+  Set.of(forecasts.map(it => it.group)).keys().sorted()
+}
+
+fn first_error(had: [Release], row: Row) -> Int { row.value - values(had, row)[0] }
+fn last_error(had: [Release], row: Row) -> Int { row.value - values(had, row).reversed()[0] }
+
+fn Model.made(self, run: Str) -> List<Made> {
+  var all = List<Made>()
+  for step, Step { date, forecasts, .. } in @steps_through(run, @last_step(run)) {
+    for row in forecasts {
+      all.push(Made { row, step, date, group: group_of(row, date) })
+    }
+  }
+
+  all
+}
+
+// Returns the forecasts that count and have a figure, and the line that ends the reply.
+fn sift(all: [Made], had: [Release]) -> (List<Made>, Text) {
+  counted = all.filter(one => {
+    not all.any(
+      it => it.group == one.group and it.row.period == one.row.period and it.step > one.step
+    )
+  })
+
+  scored = counted.filter(it => not values(had, it.row).is_empty())
+  waiting = counted.size - scored.size
+  (scored, "OK scored={scored.size} waiting={waiting} superseded={all.size - counted.size}")
+}
+
+fn Model.horizons(self, run: Str) -> Text {
+  Step { had, event, .. } = @step(run, @last_step(run))
+  latest = if event == "finish" { "final" } else { "latest" }
+  (scored, ending) = sift(@made(run), had)
+  var text = ""
+  for group in groups(scored) {
+    rows = scored.filter(it => it.group == group).map(it => it.row)
+    text.add("{heading(group)} first {measures(rows.map(row => first_error(had, row)))}\n")
+    text.add("{heading(group)} {latest} {measures(rows.map(row => last_error(had, row)))}\n")
+  }
+
+  text + ending
+}
+
+// ## Measures
 
 fn measures(errors: [Int]) -> Text {
   bias = decimal(mean(errors))

@@ -19,6 +19,7 @@ pub type Request =
   | status(run: Name)
   | forecasts(run: Name, step: Size)
   | score(run: Name)
+  | horizons(run: Name)
   | history(run: Name)
   | runs
 
@@ -46,6 +47,7 @@ pub fn parse(line: Str, rows: [Text]) -> Request {
     ["STATUS", run] => :status(parse_name(run))
     ["FORECASTS", run, step] => :forecasts(parse_name(run), parse_step(step))
     ["SCORE", run] => :score(parse_name(run))
+    ["HORIZONS", run] => :horizons(parse_name(run))
     ["HISTORY", run] => :history(parse_name(run))
     ["RUNS"] => :runs
     [word, ..] if is_command(word) => fail Rejection.arguments
@@ -55,7 +57,7 @@ pub fn parse(line: Str, rows: [Text]) -> Request {
 
 fn is_command(word: Str) -> Bool {
   word is "LOAD" | "START" | "BRANCH" | "ACK" | "NEXT" | "FINISH" | "READ" | "KNOWN" | "STATUS"
-    | "FORECASTS" | "SCORE" | "HISTORY" | "RUNS"
+    | "FORECASTS" | "SCORE" | "HORIZONS" | "HISTORY" | "RUNS"
 }
 
 // Returns the figures in order of series and period.

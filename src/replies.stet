@@ -2,7 +2,9 @@
 import error
 import ./accuracy { Errors }
 import ./archive { Archive, Vintage }
+import ./assessments { assess, Assessment }
 import ./figures { Figure, Name, Number }
+import ./forecasts { Group }
 import ./rejection { Rejection }
 import ./runs { Run, Runs, Step }
 import ./scores
@@ -67,8 +69,7 @@ pub fn score(runs: Runs, name: Name, archive: Archive) -> Text {
   step = runs.step(name, number)
   total = scores.score(runs, name, archive)
 
-  // Until a run has finished, the latest figures that it has may yet be revised.
-  latest = if step.event is :finish { "final" } else { "latest" }
+  latest = latest_word(step.event is :finish)
   var rows = ""
   for (series, errors) in total.by_series.pairs() {
     rows.add("{series} first {accuracy_words(errors.first)}\n")
@@ -76,6 +77,42 @@ pub fn score(runs: Runs, name: Name, archive: Archive) -> Text {
   }
 
   rows + ok("{step_words(number, step)} scored={total.scored} waiting={total.waiting}")
+}
+
+pub fn horizons(runs: Runs, name: Name, archive: Archive) -> Text {
+  total = assess(runs, name, archive)
+  latest = latest_word(has_finished(runs, name))
+  var rows = ""
+  for group in in_order(total.by_group.keys()) {
+    errors = total.by_group[group]
+    rows.add("{group_words(group)} first {accuracy_words(errors.first)}\n")
+    rows.add("{group_words(group)} {latest} {accuracy_words(errors.latest)}\n")
+  }
+
+  rows + ok(count_words(total))
+}
+
+fn in_order(take groups: List<Group>) -> List<Group> {
+  groups.sort_by(group => (group.series[..], Int(group.horizon.unit), group.horizon.ahead))
+  groups
+}
+
+fn has_finished(runs: Runs, name: Name) -> Bool {
+  run = runs.run(name)
+  runs.step_of(name, run, run.step).event is :finish
+}
+
+// Until a run has finished, the latest figures that it has may yet be revised.
+fn latest_word(is_finished: Bool) -> Str {
+  if is_finished { "final" } else { "latest" }
+}
+
+fn group_words(group: Group) -> Text {
+  "{group.series} {group.horizon.unit.name} h={group.horizon.ahead}"
+}
+
+fn count_words(total: Assessment) -> Text {
+  "scored={total.scored} waiting={total.waiting} superseded={total.superseded}"
 }
 
 fn accuracy_words(errors: Errors) -> Text {
