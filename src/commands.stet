@@ -48,7 +48,9 @@ pub fn respond(edit connection: listener.Connection, request: Request) {
   }
 
   claim before scores.score(_, run, _) { request == :score(run) }
-  claim before assessments.assess(_, run, _) { request == :horizons(run) }
+  claim before assessments.assess(_, run, only, _) {
+    if only is some(series) { request == :errors(run, series) } else { request == :horizons(run) }
+  }
 
   // Nothing else looks up figures, so nothing gets around those claims.
   claim never uses Archive.standing_figures except [send_figures]
@@ -92,6 +94,10 @@ pub fn respond(edit connection: listener.Connection, request: Request) {
       send_report(edit connection, state => replies.score(state.runs, run, state.archive))
     :horizons(run) =>
       send_report(edit connection, state => replies.horizons(state.runs, run, state.archive))
+    :errors(run, series) => send_report(
+      edit connection,
+      state => replies.error_list(state.runs, run, series, state.archive),
+    )
     :history(run) => send_report(edit connection, state => replies.history(state.runs, run))
     :runs => send_report(edit connection, state => replies.all_runs(state.runs))
   }

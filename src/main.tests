@@ -645,10 +645,39 @@ test "each horizon is scored apart, on the last forecast of each period at that 
   })
 }
 
+test "a series' errors are listed, and one that wasn't forecast has none, published or not" {
+  with_server(() => {
+    finish_sample_run()
+    expect ask("ERRORS a {each("cpi", "nothing")}") == "OK scored=0 waiting=0 superseded=0"
+    expect ask("ERRORS a arrivals") == """
+      arrivals 2024-01 h=-1 step=0 date=2024-02-01 forecast=880 first=-20 final=-60
+      arrivals 2024-02 h=0 step=1 date=2024-02-10 forecast=970 first=-30 final=-70
+      arrivals 2024-03 h=0 step=2 date=2024-03-10 forecast=1160 first=-40 final=60
+      OK scored=3 waiting=1 superseded=1
+      """
+  })
+}
+
+test "a pending forecast supersedes a locked one only until it's replaced" {
+  with_server(() => {
+    load_island_file()
+    _ = ask("START a 2024-02-01")
+    _ = step("a 0", "arrivals 2024-02 900")
+    expect ack("a 1", "arrivals 2024-02 970") == "OK forecasts=1"
+    expect ask("ERRORS a arrivals") == "OK scored=0 waiting=1 superseded=1"
+    expect ack("a 1", "cpi 2024-02 101") == "OK forecasts=1"
+    expect ask("ERRORS a arrivals") == "OK scored=0 waiting=1 superseded=0"
+  })
+}
+
 test "horizons are sorted by unit and then by number, and W53 may share one with W01" {
   periods = [
     "2025", "2025-Q1", "2024-11", "2025-02", "2025-10", "2024-W53", "2025-W01", "2025-W02",
     "2025-03-01",
+  ]
+  listed = [
+    "2025 h=1", "2025-Q1 h=1", "2024-11 h=-1", "2025-02 h=2", "2025-10 h=10", "2024-W53 h=0",
+    "2025-W01 h=0", "2025-W02 h=1", "2025-03-01 h=60",
   ]
   groups = [
     ("year h=1", 1),
@@ -672,6 +701,9 @@ test "horizons are sorted by unit and then by number, and W53 may share one with
     })
 
     expect ask("HORIZONS u") == rows.join("") + ending
+
+    errors = "step=0 date=2024-12-31 forecast=3 first=2 final=2"
+    expect ask("ERRORS u x") == listed.map(it => "x {it} {errors}\n").join("") + ending
   })
 }
 
@@ -683,6 +715,9 @@ test "a report is refused for its words, then its names, then a missing run" {
       ("HORIZONS A b", "arguments"),
       ("HORIZONS A", "bad_name"),
       ("HORIZONS nobody", "missing"),
+      ("ERRORS a", "arguments"),
+      ("ERRORS nobody CPI", "bad_name"),
+      ("ERRORS nobody cpi", "missing"),
     ] {
       expect ask(request) == "ERR {code}"
     }
@@ -730,7 +765,7 @@ fn replay_to_february() -> List<Text> {
   ]
   questions = [
     "KNOWN a", "READ a 1", "READ a 2", "FORECASTS a 1", "SCORE a", "STATUS a", "HISTORY a", "RUNS",
-    "HORIZONS a",
+    "HORIZONS a", "ERRORS a arrivals", "ERRORS a gdp",
   ]
   var replies = List<Text>()
   for move in moves {
@@ -973,7 +1008,12 @@ fn Choices.actions(self, edit rng: random.Rng, plain: Model) -> List<Action> {
   any_step = rng.below(plain.last_step(run) + 2)
   number = if rng.below(5) == 0 { any_step } else { plain.last_step(run) }
   acknowledge = Action.ack(run, number, @rows(edit rng, 3 + rng.below(6)))
-  reports: List<Action> = [:score(run), :horizons(run)]
+  reports: List<Action> = [
+    :score(run),
+    :horizons(run),
+    :errors(run, @series[0]),
+    :errors(run, @series[1]),
+  ]
   match rng.below(30) {
     0..=3 => [@load(edit rng)]
     4 => [:start(run, @dates[rng.below(5)])]

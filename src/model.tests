@@ -18,6 +18,7 @@ pub type Action =
   | known(run: Text)
   | score(run: Text)
   | horizons(run: Text)
+  | errors(run: Text, series: Text)
   | status(run: Text)
   | history(run: Text)
   | runs
@@ -35,6 +36,7 @@ pub fn Action.request(self) -> Text {
     :known(run) => "KNOWN {run}"
     :score(run) => "SCORE {run}"
     :horizons(run) => "HORIZONS {run}"
+    :errors(run, series) => "ERRORS {run} {series}"
     :status(run) => "STATUS {run}"
     :history(run) => "HISTORY {run}"
     :runs => "RUNS"
@@ -94,6 +96,7 @@ fn Model.apply(edit self, action: Action) -> Text {
     :known(run) => @known(run)
     :score(run) => @score(run)
     :horizons(run) => @horizons(run)
+    :errors(run, series) => @errors(run, series)
     :status(run) => "OK {@status(run)}"
     :history(run) => {
       rows = List.filled_by(@last_step(run) + 1, number => "{@progress(run, number)}\n")
@@ -315,6 +318,20 @@ fn Model.horizons(self, run: Str) -> Text {
     rows = scored.filter(it => it.group == group).map(it => it.row)
     text.add("{heading(group)} first {measures(rows.map(row => first_error(had, row)))}\n")
     text.add("{heading(group)} {latest} {measures(rows.map(row => last_error(had, row)))}\n")
+  }
+
+  text + ending
+}
+
+fn Model.errors(self, run: Str, series: Str) -> Text {
+  Step { had, event, .. } = @step(run, @last_step(run))
+  latest = if event == "finish" { "final" } else { "latest" }
+  (scored, ending) = sift(@made(run).filter(it => it.row.series == series), had)
+  var text = ""
+  for Made { row, step, date, group } in scored.sorted_by(it => (it.group, it.row.period)) {
+    text.add("{series} {row.period} h={group.2} step={step} date={date} ")
+    text.add("forecast={decimal(row.value)} first={decimal(first_error(had, row))} ")
+    text.add("{latest}={decimal(last_error(had, row))}\n")
   }
 
   text + ending

@@ -20,6 +20,7 @@ pub type Request =
   | forecasts(run: Name, step: Size)
   | score(run: Name)
   | horizons(run: Name)
+  | errors(run: Name, series: Name)
   | history(run: Name)
   | runs
 
@@ -48,6 +49,7 @@ pub fn parse(line: Str, rows: [Text]) -> Request {
     ["FORECASTS", run, step] => :forecasts(parse_name(run), parse_step(step))
     ["SCORE", run] => :score(parse_name(run))
     ["HORIZONS", run] => :horizons(parse_name(run))
+    ["ERRORS", run, series] => :errors(parse_name(run), parse_name(series))
     ["HISTORY", run] => :history(parse_name(run))
     ["RUNS"] => :runs
     [word, ..] if is_command(word) => fail Rejection.arguments
@@ -57,7 +59,7 @@ pub fn parse(line: Str, rows: [Text]) -> Request {
 
 fn is_command(word: Str) -> Bool {
   word is "LOAD" | "START" | "BRANCH" | "ACK" | "NEXT" | "FINISH" | "READ" | "KNOWN" | "STATUS"
-    | "FORECASTS" | "SCORE" | "HORIZONS" | "HISTORY" | "RUNS"
+    | "FORECASTS" | "SCORE" | "HORIZONS" | "ERRORS" | "HISTORY" | "RUNS"
 }
 
 // Returns the figures in order of series and period.

@@ -2,7 +2,7 @@
 import error
 import ./accuracy { Errors }
 import ./archive { Archive, Vintage }
-import ./assessments { assess, Assessment }
+import ./assessments { assess, Assessment, Scored }
 import ./figures { Figure, Name, Number }
 import ./forecasts { Group }
 import ./rejection { Rejection }
@@ -80,13 +80,30 @@ pub fn score(runs: Runs, name: Name, archive: Archive) -> Text {
 }
 
 pub fn horizons(runs: Runs, name: Name, archive: Archive) -> Text {
-  total = assess(runs, name, archive)
+  total = assess(runs, name, none, archive)
   latest = latest_word(has_finished(runs, name))
   var rows = ""
   for group in in_order(total.by_group.keys()) {
     errors = total.by_group[group]
     rows.add("{group_words(group)} first {accuracy_words(errors.first)}\n")
     rows.add("{group_words(group)} {latest} {accuracy_words(errors.latest)}\n")
+  }
+
+  rows + ok(count_words(total))
+}
+
+pub fn error_list(runs: Runs, name: Name, series: Name, archive: Archive) -> Text {
+  total = assess(runs, name, series, archive)
+  latest = latest_word(has_finished(runs, name))
+  sorted = total.listed.sorted_by(
+    it => (Int(it.forecast.horizon.unit), it.forecast.horizon.ahead, it.forecast.period[..])
+  )
+  var rows = ""
+  for Scored { forecast, outcome } in sorted {
+    rows.add("{forecast.series} {forecast.period} h={forecast.horizon.ahead} ")
+    rows.add("step={forecast.step} date={forecast.date} forecast={number_word(forecast.value)} ")
+    rows.add("first={number_word(forecast.value - outcome.first)} ")
+    rows.add("{latest}={number_word(forecast.value - outcome.latest)}\n")
   }
 
   rows + ok(count_words(total))
