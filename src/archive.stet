@@ -36,6 +36,16 @@ pub spec fn View.is_within(self, later: View) -> Bool {
 
 fn View.has(self, stamp: Stamp) -> Bool { stamp <= @through and stamp.serial <= @loaded }
 
+// Returns a view of the releases that are in both.
+pub fn View.intersection(self, other: View) -> View {
+  claim every stamp: Stamp {
+    result.includes(stamp) == (@includes(stamp) and other.includes(stamp))
+  }
+
+  through = if @through < other.through { @through } else { other.through }
+  View { through, loaded: min(@loaded, other.loaded) }
+}
+
 // A figure as one release gave it.
 pub data Vintage { figure: Figure, published: time.Date }
 

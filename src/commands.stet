@@ -7,6 +7,7 @@ import server/rules
 import server/saved_state
 import ./archive { Archive, View }
 import ./assessments
+import ./comparisons
 import ./figures { Name }
 import ./protocol { Request }
 import ./rejection { Early, Rejection }
@@ -52,10 +53,21 @@ pub fn respond(edit connection: listener.Connection, request: Request) {
     if only is some(series) { request == :errors(run, series) } else { request == :horizons(run) }
   }
 
+  claim before comparisons.compare(_, a, b, _) { request == :compare(a, b) }
+
   // Nothing else looks up figures, so nothing gets around those claims.
   claim never uses Archive.standing_figures except [send_figures]
-  claim never uses Archive.first_value except [scores.score, assessments.assess, Runs.acknowledge]
-  claim never uses Archive.latest_value except [scores.score, assessments.assess]
+  claim never uses Archive.first_value except [
+    scores.score,
+    assessments.assess,
+    comparisons.compare,
+    Runs.acknowledge,
+  ]
+  claim never uses Archive.latest_value except [
+    scores.score,
+    assessments.assess,
+    comparisons.compare,
+  ]
 
   match request {
     :load(date, name, figures) => {
@@ -98,6 +110,8 @@ pub fn respond(edit connection: listener.Connection, request: Request) {
       edit connection,
       state => replies.error_list(state.runs, run, series, state.archive),
     )
+    :compare(a, b) =>
+      send_report(edit connection, state => replies.comparison(state.runs, a, b, state.archive))
     :history(run) => send_report(edit connection, state => replies.history(state.runs, run))
     :runs => send_report(edit connection, state => replies.all_runs(state.runs))
   }

@@ -718,9 +718,98 @@ test "a report is refused for its words, then its names, then a missing run" {
       ("ERRORS a", "arguments"),
       ("ERRORS nobody CPI", "bad_name"),
       ("ERRORS nobody cpi", "missing"),
+      ("COMPARE a b c", "arguments"),
+      ("COMPARE nobody B", "bad_name"),
+      ("COMPARE a nobody", "missing"),
+      ("COMPARE nobody a", "missing"),
     ] {
       expect ask(request) == "ERR {code}"
     }
+  })
+}
+
+// ## Comparing
+
+// Branches "b" from the sample run, with another forecast for February.
+fn branch_sample_run() {
+  finish_sample_run()
+  _ = ask("BRANCH b a 1")
+  expect ack("b 1", "arrivals 2024-02 1020") == "OK forecasts=1"
+}
+
+fn finish_sample_branch() {
+  _ = ask("NEXT b 1")
+  expect ack("b 2", "arrivals 2024-03 1240") == "OK forecasts=1"
+  _ = ask("FINISH b")
+}
+
+test "a branch is compared with its parent on the figures that both have, even after a restart" {
+  with_server(() => {
+    branch_sample_run()
+    expect ask("COMPARE a b") == "OK scored=0 waiting=1"
+    _ = ask("NEXT b 1")
+    expect ask("COMPARE a b") == """
+      arrivals month h=0 first n=1 bias=-30,20 mae=30,20 rmse=30,20 closer=0,1
+      arrivals month h=0 latest n=1 bias=-30,20 mae=30,20 rmse=30,20 closer=0,1
+      OK scored=1 waiting=0
+      """
+
+    finish_sample_branch()
+    finished = """
+      arrivals month h=0 first n=2 bias=-35,30 mae=35,30 rmse=35.355339,31.622777 closer=0,1
+      arrivals month h=0 final n=2 bias=-5,60 mae=65,80 rmse=65.192024,100 closer=1,1
+      OK scored=2 waiting=0
+      """
+    expect ask("COMPARE a b") == finished
+    power_loss()
+    start([])
+    expect ask_on("after", "COMPARE a b") == finished
+  })
+}
+
+test "a pair needs the same date and separate ACKs, but may tie or have been superseded" {
+  with_server(() => {
+    branch_sample_run()
+    finish_sample_branch()
+    for (run, date) in [("c", "2024-02-01"), ("d", "2024-02-02")] {
+      _ = ask("START {run} {date}")
+      expect ack("{run} 0", "arrivals 2024-02 900") == "OK forecasts=1"
+      _ = ask("FINISH {run}")
+    }
+
+    _ = ask("BRANCH e b 1")
+    for run in ["d", "e", "a"] { expect ask("COMPARE a {run}") == "OK scored=0 waiting=0" }
+    expect ask("COMPARE a c") == """
+      arrivals month h=0 first n=1 bias=-100,-100 mae=100,100 rmse=100,100 closer=0,0
+      arrivals month h=0 final n=1 bias=-140,-140 mae=140,140 rmse=140,140 closer=0,0
+      OK scored=1 waiting=0
+      """
+  })
+}
+
+test "a comparison leaves out a release that only one run has, even the run that's behind" {
+  with_server(() => {
+    load_island_file()
+    for (run, value) in [("p", 990), ("q", 950)] {
+      _ = ask("START {run} 2024-02-10")
+      expect ack("{run} 0", "arrivals 2024-02 {value}") == "OK forecasts=1"
+    }
+
+    _ = ask("FINISH p")
+    expect load("2024-03-01 flash", "arrivals 2024-02 800") == "OK loaded"
+    _ = ask("NEXT q 0")
+    expect ask("COMPARE p q") == "OK scored=0 waiting=1"
+
+    _ = step("q 1", "cpi 2024-03 102")
+    expect ask("ERRORS q arrivals") == """
+      arrivals 2024-02 h=0 step=0 date=2024-02-10 forecast=950 first=150 latest=-50
+      OK scored=1 waiting=0 superseded=0
+      """
+    expect ask("COMPARE p q") == """
+      arrivals month h=0 first n=1 bias=-10,-50 mae=10,50 rmse=10,50 closer=1,0
+      arrivals month h=0 latest n=1 bias=-10,-50 mae=10,50 rmse=10,50 closer=1,0
+      OK scored=1 waiting=0
+      """
   })
 }
 
@@ -762,10 +851,11 @@ fn replay_to_february() -> List<Text> {
     "ACK a 1\narrivals 2024-02 1\nEND",
     "ACK a 1\narrivals 2024-03 3\ncpi 2024 1\nEND",
     "BRANCH b a 1",
+    "ACK b 1\narrivals 2024-03 4\nEND",
   ]
   questions = [
     "KNOWN a", "READ a 1", "READ a 2", "FORECASTS a 1", "SCORE a", "STATUS a", "HISTORY a", "RUNS",
-    "HORIZONS a", "ERRORS a arrivals", "ERRORS a gdp",
+    "HORIZONS a", "ERRORS a arrivals", "ERRORS a gdp", "COMPARE a b",
   ]
   var replies = List<Text>()
   for move in moves {
@@ -1013,6 +1103,7 @@ fn Choices.actions(self, edit rng: random.Rng, plain: Model) -> List<Action> {
     :horizons(run),
     :errors(run, @series[0]),
     :errors(run, @series[1]),
+    :compare(run, other),
   ]
   match rng.below(30) {
     0..=3 => [@load(edit rng)]

@@ -19,6 +19,7 @@ pub type Action =
   | score(run: Text)
   | horizons(run: Text)
   | errors(run: Text, series: Text)
+  | compare(a: Text, b: Text)
   | status(run: Text)
   | history(run: Text)
   | runs
@@ -37,6 +38,7 @@ pub fn Action.request(self) -> Text {
     :score(run) => "SCORE {run}"
     :horizons(run) => "HORIZONS {run}"
     :errors(run, series) => "ERRORS {run} {series}"
+    :compare(a, b) => "COMPARE {a} {b}"
     :status(run) => "STATUS {run}"
     :history(run) => "HISTORY {run}"
     :runs => "RUNS"
@@ -57,12 +59,13 @@ fn decimal(millionths: Int) -> Text {
 }
 
 data Release { date: Text, name: Text, rows: List<Row> }
-data Step { date: Text, event: Text, had: List<Release>, forecasts: List<Row> = [] }
+data Step { date: Text, event: Text, had: List<Release>, forecasts: List<Row> = [], ack: Int = 0 }
 data Run { steps: List<Step>, parent: Text = "" }
 data Refused { code: Text }
 
-// The releases are in order of date, and then of loading.
-pub type Model { releases: List<Release> = [], runs: Map<Text, Run> = Map() }
+// The releases are in order of date, and then of loading. Each ACK that's taken gets the next
+// number.
+pub type Model { releases: List<Release> = [], runs: Map<Text, Run> = Map(), acks: Int = 0 }
 
 pub fn Model.new() -> Model { Model {} }
 
@@ -97,6 +100,7 @@ fn Model.apply(edit self, action: Action) -> Text {
     :score(run) => @score(run)
     :horizons(run) => @horizons(run)
     :errors(run, series) => @errors(run, series)
+    :compare(a, b) => @compare(a, b)
     :status(run) => "OK {@status(run)}"
     :history(run) => {
       rows = List.filled_by(@last_step(run) + 1, number => "{@progress(run, number)}\n")
@@ -155,6 +159,8 @@ fn Model.ack(edit self, run: Str, number: Size, rows: List<Row>) -> Text {
   refuse_if(step.event == "finish", "finished")
   refuse_if(rows.any(row => not values(step.had, row).is_empty()), "published")
   @run(run).steps[number].forecasts = rows
+  @acks += 1
+  @run(run).steps[number].ack = @acks
   "OK forecasts={rows.size}"
 }
 
@@ -253,7 +259,7 @@ const units: List<Text> = ["year", "quarter", "month", "week", "day"]
 // A series, a unit's place in `units`, and a horizon.
 type Group = (Text, Int, Int)
 
-data Made { row: Row, step: Size, date: Text, group: Group }
+data Made { row: Row, step: Size, date: Text, group: Group, ack: Int }
 
 fn group_of(row: Row, date: Str) -> Group {
   today = time.Date.parse(date) else panic("an action's date is valid")
@@ -287,9 +293,9 @@ fn last_error(had: [Release], row: Row) -> Int { row.value - values(had, row).re
 
 fn Model.made(self, run: Str) -> List<Made> {
   var all = List<Made>()
-  for step, Step { date, forecasts, .. } in @steps_through(run, @last_step(run)) {
+  for step, Step { date, forecasts, ack, .. } in @steps_through(run, @last_step(run)) {
     for row in forecasts {
-      all.push(Made { row, step, date, group: group_of(row, date) })
+      all.push(Made { row, step, date, group: group_of(row, date), ack })
     }
   }
 
@@ -328,13 +334,59 @@ fn Model.errors(self, run: Str, series: Str) -> Text {
   latest = if event == "finish" { "final" } else { "latest" }
   (scored, ending) = sift(@made(run).filter(it => it.row.series == series), had)
   var text = ""
-  for Made { row, step, date, group } in scored.sorted_by(it => (it.group, it.row.period)) {
+  for Made { row, step, date, group, .. } in scored.sorted_by(it => (it.group, it.row.period)) {
     text.add("{series} {row.period} h={group.2} step={step} date={date} ")
     text.add("forecast={decimal(row.value)} first={decimal(first_error(had, row))} ")
     text.add("{latest}={decimal(last_error(had, row))}\n")
   }
 
   text + ending
+}
+
+// ## Comparisons
+
+fn Model.compare(self, a: Str, b: Str) -> Text {
+  (end_a, end_b) = (@step(a, @last_step(a)), @step(b, @last_step(b)))
+  had = end_a.had.filter(release => end_b.had.has(release))
+  latest = if end_a.event == "finish" and end_b.event == "finish" { "final" } else { "latest" }
+  (from_a, from_b) = (last_of_each_date(@made(a), @made(b)), last_of_each_date(@made(b), @made(a)))
+  pairs = from_a.flat_map(one => from_b.filter(it => it.is_like(one)).map(other => (one, other)))
+  counted = pairs.filter(((one, _)) => {
+    not pairs.any(
+      ((it, _)) => it.group == one.group and it.row.period == one.row.period and it.date > one.date
+    )
+  })
+
+  scored = counted.filter(pair => not values(had, pair.0.row).is_empty())
+  var text = ""
+  for group in groups(scored.map(pair => pair.0)) {
+    rows = scored.filter(pair => pair.0.group == group)
+    first = rows.map(pair => (first_error(had, pair.0.row), first_error(had, pair.1.row)))
+    last = rows.map(pair => (last_error(had, pair.0.row), last_error(had, pair.1.row)))
+    text.add("{heading(group)} first {paired_measures(first)}\n")
+    text.add("{heading(group)} {latest} {paired_measures(last)}\n")
+  }
+
+  "{text}OK scored={scored.size} waiting={counted.size - scored.size}"
+}
+
+fn last_of_each_date(all: [Made], others: [Made]) -> List<Made> {
+  own = all.filter(one => not others.any(it => it.ack == one.ack))
+  own.filter(one => not own.any(it => it.is_like(one) and it.step > one.step))
+}
+
+fn Made.is_like(self, other: Made) -> Bool {
+  @row.series == other.row.series and @row.period == other.row.period and @date == other.date
+}
+
+fn paired_measures(errors: [(Int, Int)]) -> Text {
+  sides = [errors.map(it => it.0), errors.map(it => it.1)]
+  bias = sides.map(side => decimal(mean(side))).join(",")
+  mae = sides.map(side => decimal(mean(side.map(error => error.abs())))).join(",")
+  rmse = sides.map(side => decimal(root_mean_square(side))).join(",")
+  wins = errors.count(it => it.0.abs() < it.1.abs())
+  losses = errors.count(it => it.0.abs() > it.1.abs())
+  "n={errors.size} bias={bias} mae={mae} rmse={rmse} closer={wins},{losses}"
 }
 
 // ## Measures

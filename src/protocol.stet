@@ -21,6 +21,7 @@ pub type Request =
   | score(run: Name)
   | horizons(run: Name)
   | errors(run: Name, series: Name)
+  | compare(a: Name, b: Name)
   | history(run: Name)
   | runs
 
@@ -50,6 +51,7 @@ pub fn parse(line: Str, rows: [Text]) -> Request {
     ["SCORE", run] => :score(parse_name(run))
     ["HORIZONS", run] => :horizons(parse_name(run))
     ["ERRORS", run, series] => :errors(parse_name(run), parse_name(series))
+    ["COMPARE", a, b] => :compare(parse_name(a), parse_name(b))
     ["HISTORY", run] => :history(parse_name(run))
     ["RUNS"] => :runs
     [word, ..] if is_command(word) => fail Rejection.arguments
@@ -59,7 +61,7 @@ pub fn parse(line: Str, rows: [Text]) -> Request {
 
 fn is_command(word: Str) -> Bool {
   word is "LOAD" | "START" | "BRANCH" | "ACK" | "NEXT" | "FINISH" | "READ" | "KNOWN" | "STATUS"
-    | "FORECASTS" | "SCORE" | "HORIZONS" | "ERRORS" | "HISTORY" | "RUNS"
+    | "FORECASTS" | "SCORE" | "HORIZONS" | "ERRORS" | "COMPARE" | "HISTORY" | "RUNS"
 }
 
 // Returns the figures in order of series and period.

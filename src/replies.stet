@@ -3,6 +3,7 @@ import error
 import ./accuracy { Errors }
 import ./archive { Archive, Vintage }
 import ./assessments { assess, Assessment, Scored }
+import ./comparisons { compare, Contest }
 import ./figures { Figure, Name, Number }
 import ./forecasts { Group }
 import ./rejection { Rejection }
@@ -109,6 +110,19 @@ pub fn error_list(runs: Runs, name: Name, series: Name, archive: Archive) -> Tex
   rows + ok(count_words(total))
 }
 
+pub fn comparison(runs: Runs, a: Name, b: Name, archive: Archive) -> Text {
+  total = compare(runs, a, b, archive)
+  latest = latest_word(has_finished(runs, a) and has_finished(runs, b))
+  var rows = ""
+  for group in in_order(total.by_group.keys()) {
+    contests = total.by_group[group]
+    rows.add("{group_words(group)} first {contest_words(contests.first)}\n")
+    rows.add("{group_words(group)} {latest} {contest_words(contests.latest)}\n")
+  }
+
+  rows + ok("scored={total.scored} waiting={total.waiting}")
+}
+
 fn in_order(take groups: List<Group>) -> List<Group> {
   groups.sort_by(group => (group.series[..], Int(group.horizon.unit), group.horizon.ahead))
   groups
@@ -139,6 +153,18 @@ fn accuracy_words(errors: Errors) -> Text {
   rmse = number_word(accuracy.root_mean_square_error)
   "n={errors.count} bias={bias} mae={mae} rmse={rmse}"
 }
+
+fn contest_words(contest: Contest) -> Text {
+  a = contest.a.errors.accuracy()
+  b = contest.b.errors.accuracy()
+  bias = pair_word(a.mean_error, b.mean_error)
+  mae = pair_word(a.mean_absolute_error, b.mean_absolute_error)
+  rmse = pair_word(a.root_mean_square_error, b.root_mean_square_error)
+  closer = "{contest.a.closer},{contest.b.closer}"
+  "n={contest.a.errors.count} bias={bias} mae={mae} rmse={rmse} closer={closer}"
+}
+
+fn pair_word(a: Number, b: Number) -> Text { "{number_word(a)},{number_word(b)}" }
 
 fn status_words(runs: Runs, name: Name) -> Text {
   run = runs.run(name)

@@ -24,6 +24,10 @@ pub data Run {
   pending: List<Figure> = [],  // The forecasts for that step, which can still be replaced.
 } where lineage.ends_by(step)
 
+// Returns the run that was sent the ACK for a step of the run `name`, which is this one. Those
+// forecasts are stored with the next step, so it's whichever run took that, or has yet to.
+pub fn Run.forecaster(self, name: Name, number: Size) -> Name { @lineage.owner(name, number + 1) }
+
 pub type Runs {
   runs: store.Table<Name, Run> = store.Table(),
   steps: store.Table<(Name, Size), Step> = store.Table(),
