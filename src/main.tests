@@ -813,6 +813,27 @@ test "a comparison leaves out a release that only one run has, even the run that
   })
 }
 
+test "a comparison that races with writes sees each of them whole or not at all" {
+  with_server(() => {
+    branch_sample_run()
+    before = ask("COMPARE a b")
+    requests = [
+      "COMPARE a b",
+      "FINISH b",
+      "COMPARE b a",
+      "LOAD 2024-03-01 flash\narrivals 2024-02 1\nEND",
+    ]
+    answers = simulate(only: [], () => tasks.map_index(4, i => ask_on("client-{i}", requests[i])))
+    after = """
+      arrivals month h=0 first n=1 bias=-30,20 mae=30,20 rmse=30,20 closer=0,1
+      arrivals month h=0 final n=1 bias=-70,-20 mae=70,20 rmse=70,20 closer=0,1
+      OK scored=1 waiting=0
+      """
+    for answer in [answers[0], swapped(answers[2])] { expect answer == before or answer == after }
+    expect ask("COMPARE a b") == after
+  })
+}
+
 // ## What a run can't tell
 
 test "no reply or refusal depends on what's published after the run's date" {
@@ -1147,4 +1168,78 @@ fn has_no_later_row(reply: Str) -> Bool {
   today = (ending?.cut_text(" date=").1 else return true).first_bytes(10)
   rows.lines()
     .all(row => if row.words().list() is [_, _, _, published] { published <= today } else { true })
+}
+
+// These dates are around the ends of a week, a year and a month, and several releases share each.
+const close_dates: List<Text> = [
+  "2024-12-28", "2024-12-29", "2024-12-30", "2024-12-31", "2025-01-01", "2025-01-31", "2025-02-01",
+]
+
+const close_periods: List<Text> = [
+  "2024", "2024-11", "2024-12", "2024-12-28", "2024-Q4", "2024-W53", "2025-W01",
+]
+
+// Each series and period has a row one time in `odds`.
+fn scattered_rows(edit rng: random.Rng, odds: Int) -> List<Row> {
+  var rows = List<Row>()
+  for series in ["x", "y"] {
+    for period in close_periods {
+      value = (rng.below(7) - 3) * 500_000
+      if rng.below(odds) == 0 { rows.push(Row { series, period, value }) }
+    }
+  }
+
+  rows
+}
+
+fn scattered_load(edit rng: random.Rng) -> List<Action> {
+  rows = scattered_rows(edit rng, 12)
+  date = close_dates[rng.below(close_dates.size)]
+  if rows.is_empty() { [] } else { [:load(date, "r{rng.below(1_000)}", rows)] }
+}
+
+fn rival_actions(edit rng: random.Rng, plain: Model, run: Str, other: Str) -> List<Action> {
+  number = plain.last_step(run)
+  rows = scattered_rows(edit rng, 2).filter(row => not plain.has_figure(run, row))
+  acks: List<Action> = if rows.is_empty() { [] } else { [:ack(run, number, rows)] }
+  match rng.below(40) {
+    0..=2 => scattered_load(edit rng)
+    3 => [:start(run, close_dates[rng.below(3)])]
+    4..=6 => [:branch(other, run, rng.below(number + 1))]
+    7 => acks + [:finish(run)]
+    8..=11 => acks
+    else => acks + [:next(run, number)]
+  }
+}
+
+// Swaps the two numbers in each word of a comparison.
+fn swapped(reply: Str) -> Text {
+  reply.lines().map(line => line.words().map(word => swapped_word(word)).join(" ")).join("\n")
+}
+
+fn swapped_word(word: Str) -> Text {
+  [name, a, b] = word.split_in(ascii_set("=,")).list() else return word
+  "{name}={b},{a}"
+}
+
+test "runs that keep forecasting the same things agree with the model, and swapping them swaps the numbers" {
+  set_time_limit(120s)
+  var rng = random.new(each(0..24)), plain = Model.new(), compared = 0
+  with_server(() => {
+    var actions = List.filled_by(20, _ => scattered_load(edit rng)).flat_map(it => it)
+    for run in ["run-0", "run-1"] { actions.push(:start(run, "2024-12-27")) }
+    for _ in 0..120 {
+      (run, other) = ("run-{rng.below(5)}", "run-{rng.below(5)}")
+      actions += rival_actions(edit rng, plain, run, other)
+      actions += [:horizons(run), :errors(run, "y"), :compare(run, other)]
+      for action in actions { expect ask(action.request()) == plain.reply(action) }
+      actions.clear()
+
+      reply = ask("COMPARE {run} {other}")
+      expect ask("COMPARE {other} {run}") == swapped(reply)
+      if reply.contains("closer") { compared += 1 }
+    }
+  })
+
+  expect compared > 0
 }

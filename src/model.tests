@@ -71,6 +71,10 @@ pub fn Model.new() -> Model { Model {} }
 
 pub fn Model.last_step(self, run: Str) -> Size { (@runs.get(run)?.steps.size else 1) - 1 }
 
+pub fn Model.has_figure(self, run: Str, row: Row) -> Bool {
+  @runs.get(run)?.steps.last() is some(step) and not values(step.had, row).is_empty()
+}
+
 // Returns the reply that the server should give. An action's rows have to be sorted.
 pub fn Model.reply(edit self, action: Action) -> Text {
   @apply(action) catch refused { "ERR {refused.code}" }
