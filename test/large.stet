@@ -1,10 +1,11 @@
 // Runs the built server on the largest requests, with many clients at once, with its memory full,
-// and on a long run. The test runner starts this in an empty folder, with the program's path in
+// and on long runs. The test runner starts this in an empty folder, with the program's path in
 // PROGRAM and a free port in PORT.
 import exec
 import net
 import settings
 import tasks
+import time
 import server/listener
 
 const release_count = 30
@@ -60,6 +61,20 @@ fn replay(port: net.Port, run: Str) {
   score = ask(edit connection, "SCORE {run}")
   measures = "n=5 bias=2000000000000 mae=2000000000000 rmse=2000000000000"
   check(score.count(line => line.ends_with(measures)) == 2 * forecast_count, "scoring")
+
+  horizons = ask(edit connection, "HORIZONS {run}")
+  check(horizons.count(line => line.ends_with(measures)) == 2 * forecast_count, "HORIZONS")
+  errors = ask(edit connection, "ERRORS {run} {"0".repeat(64)}")
+  check(errors.count(line => line.ends_with("=2000000000000 latest=2000000000000")) == 5, "ERRORS")
+}
+
+fn check_largest_comparison(port: net.Port) {
+  socket = net.connect("127.0.0.1", port)
+  var connection = listener.wrap_outgoing(socket.id(), 2m)
+  both = "2000000000000,2000000000000"
+  measures = "n=5 bias={both} mae={both} rmse={both} closer=0,0"
+  reply = ask(edit connection, "COMPARE run-0 run-1")
+  check(reply.count(line => line.ends_with(measures)) == 2 * forecast_count, "COMPARE")
 }
 
 fn check_too_long(port: net.Port, request: Str) {
@@ -76,7 +91,16 @@ fn check_reads_when_full(port: net.Port) {
   socket = net.connect("127.0.0.1", port)
   var connection = listener.wrap_outgoing(socket.id(), 2m)
   for request in [
-    "STATUS a", "RUNS", "HISTORY a", "KNOWN a", "READ a 1", "FORECASTS a 1", "SCORE a",
+    "STATUS a",
+    "RUNS",
+    "HISTORY a",
+    "KNOWN a",
+    "READ a 1",
+    "FORECASTS a 1",
+    "SCORE a",
+    "HORIZONS a",
+    "ERRORS a {"0".repeat(64)}",
+    "COMPARE a b",
   ] {
     check(ask(edit connection, request).any(line => line.starts_with("OK ")), request)
   }
@@ -86,7 +110,8 @@ fn check_reads_when_full(port: net.Port) {
 fn fill_with_forecasts(port: net.Port) -> Int {
   socket = net.connect("127.0.0.1", port)
   var connection = listener.wrap_outgoing(socket.id(), 2m)
-  _ = ask(edit connection, "START a 1000-06-01")
+  for run in ["a", "b"] { _ = ask(edit connection, "START {run} 1000-06-01") }
+  _ = ask(edit connection, "ACK b 0\n{rows(forecast_count, 1000, "3")}")
   for step in 0..8_000 {
     year = 1000 + step
     requests: List<Text> = [
@@ -124,6 +149,37 @@ fn check_long_run(port: net.Port) {
   check(score < score_before * 3 + 20ms, "SCORE went from {score_before} to {score}")
 }
 
+// Two runs forecast the next ten days, on each of 5,001 days.
+fn check_daily_runs(port: net.Port) {
+  socket = net.connect("127.0.0.1", port)
+  var connection = listener.wrap_outgoing(socket.id(), 2m)
+  first = time.Date { year: 2009, month: 12, day: 31 }.day_number()
+  dates = List.filled_by(5_011, at => time.Date.from_day_number(first + at))
+  for date in dates[1..5_001] {
+    _ = ask(edit connection, "LOAD {date} daily\nfx {date} 1\nEND")
+  }
+
+  for (run, value) in [("v", 2), ("w", 4)] {
+    _ = ask(edit connection, "START {run} {dates[0]}")
+    for step in 0..=5_000 {
+      forecasts = dates[step + 1..step + 11].map(date => "fx {date} {value}\n").join("")
+      _ = ask(edit connection, "ACK {run} {step}\n{forecasts}END")
+      if step < 5_000 { _ = ask(edit connection, "NEXT {run} {step}") }
+    }
+  }
+
+  nearest = "fx day h=1 first n=5000 bias=1,3 mae=1,3 rmse=1,3 closer=5000,0"
+  check(ask(edit connection, "COMPARE v w")[0] == nearest, "comparing the daily runs")
+  for (request, ending) in [
+    ("HORIZONS v", "OK scored=49955 waiting=55 superseded=0"),
+    ("ERRORS v fx", "OK scored=49955 waiting=55 superseded=0"),
+    ("COMPARE v w", "OK scored=49955 waiting=55"),
+  ] {
+    taken = best_time(edit connection, request, ending)
+    check(taken < 1s, "{request} took {taken}")
+  }
+}
+
 fn best_time(edit connection: listener.Connection, request: Str, ending: Str) -> Duration {
   var best: Duration = forever
   for _ in 0..10 {
@@ -153,10 +209,12 @@ fn main() {
   with_server(port, "largest", "2G", () => {
     load_all(port)
     _ = tasks.map_index(client_count, index => replay(port, "run-{index}"))
+    check_largest_comparison(port)
     check_too_long(port, "LOAD 2050-01-01 big\n{rows(release_size + 1, 2049, "1")}")
     check_too_long(port, "ACK run-0 5\n{rows(forecast_count + 1, 2049, "1")}")
   })
 
   with_server(port, "full", "256M", () => check_reads_when_full(port))
   with_server(port, "long", "2G", () => check_long_run(port))
+  with_server(port, "daily", "2G", () => check_daily_runs(port))
 }
