@@ -65,6 +65,13 @@ pub spec fn Runs.all_given(self, name: Name, count: Int) -> [Figure] {
   if count <= 0 { [] } else { @all_given(name, count - 1) + @given(name, count - 1) }
 }
 
+// Whether two runs read their forecasts for a step from the very same place.
+pub spec fn Runs.share_ack(self, name: Name, other: Name, number: Size) -> Bool {
+  @runs.row(name) is some(one)
+    and @runs.row(other) is some(two)
+    and one.forecaster(name, number) == two.forecaster(other, number)
+}
+
 pub spec fn Runs.step_count(self, name: Name) -> Int {
   if @runs.row(name) is some(run) { run.step + 1 } else { 0 }
 }
