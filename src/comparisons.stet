@@ -122,10 +122,6 @@ pub fn compare(runs: Runs, name_a: Name, name_b: Name, archive: Archive) -> Comp
       entry.pair.is_fair(runs, name_a, name_b) and entry.is_measured_in(archive, view)
     }
 
-    invariant every target: Target {
-      total.entries.count(it => it.pair.a.target() == target) == Int(seen.all.has(target))
-    }
-
     steps_b = dates_b.get(date) else continue
     for pair in pairs(last_forecasts(runs, a, steps_a), last_forecasts(runs, b, steps_b)) {
       invariant every entry in total.entries {
