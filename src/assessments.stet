@@ -1,7 +1,7 @@
 // Scores a run's forecasts by horizon, against the same figures as its score. Only the latest
 // forecast of a series and period at each horizon counts.
 import ./archive { Archive, View }
-import ./figures { Figure, Name, Value }
+import ./figures { Figure, Name }
 import ./forecasts { Forecast, Group, made_at, Seen }
 import ./runs { Runs }
 import ./scores { is_outcome, Outcome, Outcomes, SeriesScore }
@@ -80,8 +80,8 @@ spec fn counts_only_first(entries: [Entry]) -> Bool {
       == earlier.map(it => it.forecast.target()).has(last.forecast.target())
 }
 
-// Assesses all of a run's forecasts, or only those of one series. Just that lists the scored ones,
-// since a list of every series could take more memory than the run does.
+// Assesses all of a run's forecasts, or only those of one series. The scored ones are listed only
+// for one series, since a list of them all could take more memory than the run does.
 pub fn assess(runs: Runs, name: Name, only: Name?, archive: Archive) -> Assessment {
   // **Horizons.** Each forecast that's asked about has one entry, with the latest step's first.
   claim if succeeds {

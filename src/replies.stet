@@ -81,6 +81,9 @@ pub fn score(runs: Runs, name: Name, archive: Archive) -> Text {
 }
 
 pub fn horizons(runs: Runs, name: Name, archive: Archive) -> Text {
+  // The run and its pending forecasts are copied twice, however many steps it has.
+  claim Runs.run.calls.size <= 2
+
   total = assess(runs, name, none, archive)
   latest = latest_word(has_finished(runs, name))
   var rows = ""
@@ -94,6 +97,9 @@ pub fn horizons(runs: Runs, name: Name, archive: Archive) -> Text {
 }
 
 pub fn error_list(runs: Runs, name: Name, series: Name, archive: Archive) -> Text {
+  // The run and its pending forecasts are copied twice, however many steps it has.
+  claim Runs.run.calls.size <= 2
+
   total = assess(runs, name, series, archive)
   latest = latest_word(has_finished(runs, name))
   sorted = total.listed.sorted_by(
@@ -111,6 +117,9 @@ pub fn error_list(runs: Runs, name: Name, series: Name, archive: Archive) -> Tex
 }
 
 pub fn comparison(runs: Runs, a: Name, b: Name, archive: Archive) -> Text {
+  // Each run and its pending forecasts are copied twice, however many steps it has.
+  claim Runs.run.calls.size <= 4
+
   total = compare(runs, a, b, archive)
   latest = latest_word(has_finished(runs, a) and has_finished(runs, b))
   var rows = ""
