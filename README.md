@@ -2,7 +2,8 @@
 A TCP server that replays statistics as they became known, so that forecasts can be tested without
 figures that were revised later. You load dated *releases*. A *run* starts at any date with what was
 known then, and gets each later release once it has acknowledged the last with forecasts. The server
-saves each run's place, lets it branch, and scores it against the first and the final figures.
+saves each run's place, lets it branch, and scores it against the first and the final figures:
+overall, by how far ahead it forecast, or beside another run.
 
 ## Running it
 ```sh
@@ -55,6 +56,31 @@ arrivals 2024-02 1000 2024-03-10
 cpi 2024-02 101.6 2024-03-10
 OK step=1 date=2024-03-10 event=release:february
 ```
+The branch makes a lower forecast for March, and is compared with its parent. February's forecast is
+left out, since both have it from the same ACK. The baseline was closer to the first figure, and the
+branch to the final one.
+```text
+> ACK cautious 1
+> arrivals 2024-03 1120
+> END
+OK forecasts=1
+> FINISH cautious
+OK step=2 date=2024-12-01 event=finish forecasts=0 parent=baseline:1
+> COMPARE baseline cautious
+arrivals month h=0 first n=1 bias=-40,-80 mae=40,80 rmse=40,80 closer=1,0
+arrivals month h=0 final n=1 bias=60,20 mae=60,20 rmse=60,20 closer=0,1
+OK scored=1 waiting=0
+> HORIZONS cautious
+arrivals month h=-1 first n=1 bias=30 mae=30 rmse=30
+arrivals month h=-1 final n=1 bias=-10 mae=10 rmse=10
+arrivals month h=0 first n=1 bias=-80 mae=80 rmse=80
+arrivals month h=0 final n=1 bias=20 mae=20 rmse=20
+OK scored=2 waiting=0 superseded=0
+> ERRORS cautious arrivals
+arrivals 2024-02 h=-1 step=0 date=2024-03-01 forecast=1030 first=30 final=-10
+arrivals 2024-03 h=0 step=1 date=2024-03-10 forecast=1120 first=-80 final=20
+OK scored=2 waiting=0 superseded=0
+```
 
 ## The protocol
 A request is a line of words. LOAD and ACK are followed by one or more rows of `SERIES PERIOD VALUE`,
@@ -72,6 +98,9 @@ for its STATUS or what's KNOWN to it.
 | `BRANCH run parent step` | Starts a run with the parent's history up to that step, which it has yet to acknowledge, and sends what was known there. |
 | `FINISH run` | Locks the current step's forecasts, ends the run's forecasting, and moves it past the last release. It sends no figures, so READ the new step for those. Send it again to take in releases loaded since. |
 | `SCORE run` | Scores each series against the `first` figures, and against the `latest` that the run has, which are called `final` once it has finished. |
+| `HORIZONS run` | Scores each series, unit and horizon apart, against the same figures as SCORE. |
+| `ERRORS run series` | Lists the forecasts of that series that HORIZONS scores, with their errors. |
+| `COMPARE a b` | Scores two runs side by side, by series, unit and horizon, with a's number before b's. |
 | `READ run step` | Sends a step's figures again. |
 | `KNOWN run` | Sends the latest figure that the run has for each series and period. |
 | `FORECASTS run step` | Sends the forecasts that acknowledged a step. |
@@ -80,6 +109,19 @@ for its STATUS or what's KNOWN to it.
 A score has the number of forecasts, their mean error (`bias`, forecast less figure), mean absolute
 error and root mean square error. `waiting` counts the forecasts that the run has no figure for.
 
+A period's *unit* is `year`, `quarter`, `month`, `week` or `day`, and units sort in that order. A
+forecast's *horizon*, `h`, is the number of those from the period that contains its step's date to the
+one forecast: 0 for the current one, and negative for an earlier one. In HORIZONS and ERRORS, only the
+latest step's forecast counts for each series, period and horizon, and the others are `superseded`.
+Rows are sorted by series, unit and horizon, and in ERRORS then by period.
+
+COMPARE first leaves out the forecasts that both runs have from the same ACK, through any chain of
+branches. A *pair* is each run's last forecast of one series and period on one date, and only the
+latest date's pair counts at each horizon. Both sides are measured against the first and the latest
+figures in the releases that both runs have taken in, and a pair with none is `waiting`. `closer`
+counts the pairs in which each had the smaller absolute error, and a tie counts for neither. `latest`
+reads `final` only if both have finished.
+
 - A name has 1 to 64 of `a-z`, `0-9`, `-`, `_` and `.`. A date is written as 2024-03-31.
 - A period is written as 2024, 2024-Q1, 2024-03, 2024-W13 or 2024-03-31.
 - A value is within a trillion of 0, with up to six decimal places.
@@ -87,6 +129,7 @@ error and root mean square error. `waiting` counts the forecasts that the run ha
   100,000 releases and 100,000 runs, and a branch may have steps from 1,000 others. It's all held in
   memory, at about 100 bytes for each figure or forecast, and for each run that a branch has steps
   from. Once memory is three quarters full, writes are refused, and a very long reply may be cut off.
+  ERRORS needs about 400 bytes for each row that it sends.
 
 A new release is refused whole if it has a figure for a period that begins after the release's date,
 so projections can't be loaded. The reply is `ERR early`, and names one such series and period. A
@@ -139,6 +182,16 @@ These are proved, for each request from after it's parsed until its reply is wor
   scored if the run has a figure for it, and otherwise as waiting. Its errors go to its own series,
   and are against the first and the latest figures that the run has. `bias` and `mae` are their exact
   means, rounded to six places, and the sum of their squares is exact.
+- **Horizons.** HORIZONS counts each of the named run's forecasts once, and ERRORS each of the named
+  series', by the same rule. Just the latest step's counts for a series, period and horizon, and it's
+  scored or waiting as in a score, on the figures that the run has. The rest are superseded. ERRORS
+  lists just the scored ones, and HORIZONS has just their errors under each series, unit and horizon.
+  Working out a unit and a horizon is only tested, and so is the subtraction in a row of ERRORS.
+- **Fair comparisons.** Each pair that COMPARE counts has a forecast from each of the named runs, of
+  the same series and period, made on the same date. There's at most one for a series, period and
+  horizon. It's scored just when a release that both runs have taken in has its figure, and both sides'
+  errors and `closer` go by the first and the latest of those. Finding the pairs is only tested: that
+  none is missed, that they're the last ones, and that just the shared ACKs are left out.
 
 The proofs assume that the store's library works as it says, and that the data was all written by
 this server, starting from an empty folder. They don't rule out a panic or a shortage of memory,
@@ -151,6 +204,7 @@ These are only tested:
 - The day on which a period begins, for every year, quarter, month and week from year 0 to 9999, and
   for random days.
 - That older data with an early release in it opens, and is delivered and scored.
+- That swapping the runs in a comparison only swaps the numbers.
 - The division and square root in `rmse`.
 - That the same release is accepted again, and that a run with steps from 1,000 others can be branched.
 - That what's confirmed survives a crash, a power failure or a failing disk, for each kind of write.
@@ -159,7 +213,8 @@ These are only tested:
 - That a request that's cut short at any byte changes nothing, and gets `incomplete`.
 - Races between clients, the time limits, and sending a long file before reading any reply.
 - The largest requests, and reading and scoring a run once memory is full, on the built server. So is
-  that pending forecasts don't slow HISTORY and SCORE on a run of 20,000 steps.
+  that pending forecasts don't slow HISTORY and SCORE on a run of 20,000 steps, and that HORIZONS,
+  ERRORS and COMPARE each take under a second on runs of 50,000 forecasts.
 
 Every command is also compared with a plain model on random requests, with values of any size, every
 kind of period, and dates from year 0 to 9999.
@@ -176,4 +231,6 @@ checked not to edit or remove a stored release or figure.
 | archive | The releases, and the unchanging views through which runs read them. Its lemmas are in proofs/archive. |
 | runs, lineage | Runs, their steps, and how a branch shares its parent's. |
 | scores, accuracy | Match forecasts to figures, and measure the errors. |
+| horizons, forecasts | How far ahead each forecast was made, and which ones repeat another. |
+| assessments, comparisons | Score one run by horizon, and compare two. |
 | state | The stored data, and the rules for every change to it. |
