@@ -1,16 +1,18 @@
 # Notes
 
 ## Open questions
-There are none.
+- The ticket for REMOVE doesn't mention branches. A run that has some can be removed, and by rule 4
+  they stay exactly as they were. So they still show `parent=a:1` once `a` has gone, or has become the
+  name of an unrelated run. Should STATUS and RUNS mark a parent that has been removed?
 
 ## Rules that must always hold
 1. My run never receives a figure that was published after its current date, not even in a score.
 2. My run gets no release until I've acknowledged the last one with a forecast.
 3. Once the next release is delivered, my forecast can't be changed within that run.
 4. A branch has exactly its parent's history up to the branching point, and nothing that either does
-   afterward changes the other.
+   afterward changes the other. Nor does removing either.
 5. After each step, I hold the latest figure that was known then for every series and period.
-6. Whatever the server has confirmed or delivered is still there after a crash.
+6. Whatever the server has confirmed or delivered is still there after a crash, unless I've removed it.
 7. My scores compare the forecasts that I made with the first and the final figures, exactly.
 8. No release that I load has a figure for a period that hadn't begun by its date, and no other
    release is refused as early.
@@ -24,6 +26,9 @@ There are none.
     summarizes exactly the errors that ERRORS lists.
 13. HORIZONS, ERRORS and COMPARE use a figure only if every run named in the request has taken in its
     release.
+14. Once a removal is confirmed, that run never comes back, even after a crash.
+15. A new run under a name that I've used before behaves just as it would under a fresh one.
+16. Removing a run changes no release.
 
 ## Other rules
 - A run is scored only on what it has received, since a score gives away the figure that it's measured
@@ -64,7 +69,12 @@ There are none.
   releases, or a release that was loaded behind the other.
 - Two finished runs are compared on figures that are called `final`, even if one finished before a
   revision was loaded. That revision is left out until both have taken it in by FINISH.
-- Runs are never removed, and a name can't be used twice.
+- A removed run's steps and forecasts keep their room for as long as some branch has them, and no
+  longer. It still counts among the 1,000 runs that such a branch may have steps from.
+- COMPARE still leaves out an ACK that two branches have from a removed run.
+- A reply is about the run that had the name when the request was carried out, and is sent whole even
+  if that run is removed meanwhile. A client that goes on using the name isn't told that it's now
+  another run's, and a REMOVE that's sent again removes the new run.
 - A connection is closed after an hour of silence between requests, or a minute within one. A request
   has five minutes to arrive. Spaces with no newline after them get a request's time limits, but no
   reply.
