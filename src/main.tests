@@ -9,6 +9,15 @@ with scenarios
 
 fn with_server(scenario: fn()) { scenarios.run(main, settings: ["--port", "8090"], scenario) }
 
+// Starts the server on a data folder that has these files.
+fn with_data(folder: [(Str, [u8])], scenario: fn()) {
+  paths = folder.map(((name, _)) => "data/{name}")
+  var files = List<(Str, [u8])>()
+  for at, path in paths { files.push((path, folder[at].1)) }
+
+  scenarios.run(main, settings: ["--port", "8090"], files: files, scenario)
+}
+
 // Sends a request on the named connection, which stays open. Returns the reply, which is empty if
 // there wasn't one. A rejection is cut down to ERR and its code.
 fn ask_on(connection: Str, request: Str) -> Text {
@@ -116,11 +125,7 @@ test "a mistake in any row, or a conflict, is reported ahead of an early figure"
 const early_data = embed "../samples/early-data/"
 
 test "an early release that's already stored is kept, delivered and scored" {
-  paths = early_data.map(((name, _)) => "data/{name}")
-  var files = List<(Str, [u8])>()
-  for at, path in paths { files.push((path, early_data[at].1)) }
-
-  scenarios.run(main, settings: ["--port", "8090"], files: files, () => {
+  with_data(early_data, () => {
     figure = "arrivals 2024-02 1000 2023-03-10"
     expect ask("READ a 0") == "{figure}\nOK step=0 date=2023-06-01 event=start"
     expect load("2023-03-10 february", "arrivals 2024-02 1000") == "OK unchanged"
@@ -832,6 +837,48 @@ test "a comparison that races with writes sees each of them whole or not at all"
     for answer in [answers[0], swapped(answers[2])] { expect answer == before or answer == after }
     expect ask("COMPARE a b") == after
   })
+}
+
+// ## A family of runs
+
+// Both "b" and "d" are branched from "a", and "c" from "b".
+fn grow_family() {
+  branch_sample_run()
+  finish_sample_branch()
+  for (run, parent) in [("c", "b"), ("d", "a")] {
+    _ = ask("BRANCH {run} {parent} 2")
+    expect ack("{run} 2", "arrivals 2024-03 1100") == "OK forecasts=1"
+  }
+}
+
+const family: List<Text> = ["a", "b", "c", "d"]
+
+// The server wrote that family before it could remove runs. The log's padding has been cut off.
+const branched_data = embed "../samples/branched-data/"
+
+// Returns the replies to all that can be asked about some runs, up to their step 3.
+fn describe(runs: [Text]) -> List<Text> {
+  var requests = List<Text>()
+  for run in runs {
+    requests += ["STATUS", "HISTORY", "KNOWN", "SCORE", "HORIZONS"].map(word => "{word} {run}")
+    requests.push("ERRORS {run} arrivals")
+    requests += runs.map(other => "COMPARE {run} {other}")
+    for number in 0..=3 {
+      requests += ["READ {run} {number}", "FORECASTS {run} {number}"]
+    }
+  }
+
+  requests.map(request => ask(request))
+}
+
+test "runs and branches in older data are the same as new ones" {
+  var replies = List<Text>()
+  with_server(() => {
+    grow_family()
+    replies = describe(family)
+  })
+
+  with_data(branched_data, () => { expect describe(family) == replies })
 }
 
 // ## What a run can't tell

@@ -1,0 +1,2 @@
+
+2253361284 4275 24 2 1953
