@@ -3,8 +3,24 @@
 import bytes { Bytes }
 import ./figures { Name }
 
+// Tells a run from any other that has had its name. Serial numbers count from 1, and a run that was
+// saved before there were any has 0.
+pub data RunId { name: Name, serial: Size }
+pub RunId is Ordered
+
 // The steps up to `last` are stored by `owner`, unless an earlier stretch has them.
-data Stretch { owner: Name, last: Size }
+data Stretch { owner: RunId, last: Size }
+data StretchV1 { owner: Name, last: Size }
+
+pub StretchV1 is Bytes
+
+pub Stretch is Bytes {
+  version = 2
+
+  fn upgrade(take old: StretchV1) -> Stretch {
+    Stretch { owner: RunId { name: old.owner, serial: 0 }, last: old.last }
+  }
+}
 
 pub type Lineage { stretches: List<Stretch> = [] }
 
@@ -18,21 +34,21 @@ pub fn Lineage.depth(self) -> Size { @stretches.size }
 // Whether every step after this one is the run's own.
 pub fn Lineage.ends_by(self, step: Size) -> Bool { @stretches.all(stretch => stretch.last <= step) }
 
-// Returns the run that stores a step of the run `name`, whose lineage this is.
-pub fn Lineage.owner(self, name: Name, step: Size) -> Name {
+// Returns the run that stores a step of the run `id`, whose lineage this is.
+pub fn Lineage.owner(self, id: RunId, step: Size) -> RunId {
   claim every earlier in 0..step {
-    if @ends_by(earlier) { result == name }
+    if @ends_by(earlier) { result == id }
   }
 
-  index = @stretches.find_where(stretch => step <= stretch.last) else return name
+  index = @stretches.find_where(stretch => step <= stretch.last) else return id
   @stretches[index].owner
 }
 
 // Returns the lineage of a branch that leaves the run `parent` at a step.
-pub fn Lineage.branch(self, parent: Name, at: Size) -> Lineage {
+pub fn Lineage.branch(self, parent: RunId, at: Size) -> Lineage {
   claim result.ends_by(at)
-  claim every name: Name {
-    every step in 0..=at { result.owner(name, step) == @owner(parent, step) }
+  claim every id: RunId {
+    every step in 0..=at { result.owner(id, step) == @owner(parent, step) }
   }
 
   kept = @stretches.find_where(stretch => at <= stretch.last) else @stretches.size

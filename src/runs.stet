@@ -3,7 +3,7 @@ import time
 import server/store
 import ./archive { Archive, Stamp, View }
 import ./figures { Figure, Name }
-import ./lineage { Lineage }
+import ./lineage { Lineage, RunId }
 import ./rejection { Rejection }
 
 const max_runs = 100_000
@@ -18,29 +18,43 @@ pub data Step { event: Event, view: View, earned_by: List<Figure> = [] }
 pub data Origin { parent: Name, step: Size }
 
 pub data Run {
+  serial: Size = 0,
   origin: Origin? = none,  // Where it was branched from, if it was.
   lineage: Lineage = Lineage.new(),
   step: Size = 0,
   pending: List<Figure> = [],  // The forecasts for that step, which can still be replaced.
 } where lineage.ends_by(step)
 
-// Returns the run that was sent the ACK for a step of the run `name`, which is this one. Those
-// forecasts are stored with the next step, so it's whichever run took that, or has yet to.
-pub fn Run.forecaster(self, name: Name, number: Size) -> Name { @lineage.owner(name, number + 1) }
+// A step is stored under the run that took it, and its number.
+type StepKey = (RunId, Size)
+
+// In these methods, `name` is the run's own.
+fn Run.id(self, name: Name) -> RunId { RunId { name, serial: @serial } }
+
+fn Run.key(self, name: Name, number: Size) -> StepKey {
+  (@lineage.owner(@id(name), number), number)
+}
+
+// Returns the run that was sent the ACK for one of this run's steps. Those forecasts are stored
+// with the next step, so it's whichever run took that, or has yet to.
+pub fn Run.forecaster(self, name: Name, number: Size) -> RunId { @key(name, number + 1).0 }
 
 pub type Runs {
   runs: store.Table<Name, Run> = store.Table(),
-  steps: store.Table<(Name, Size), Step> = store.Table(),
+  steps: store.Table<StepKey, Step> = store.Table(),
+  last_serial: Size = 0,
 }
 
-pub Runs is store.Tables
+pub Runs is store.Tables { steps as store.key_version(2, by: upgrade_key) }
+
+fn upgrade_key(key: (Name, Size)) -> StepKey? { (RunId { name: key.0, serial: 0 }, key.1) }
 
 pub spec fn Runs.holds(self, name: Name, run: Run) -> Bool { @runs.row(name) == some(run) }
 
 // The step that a run has received under a number, if it has.
 pub spec fn Runs.received(self, name: Name, number: Size) -> Step? {
   run = @runs.row(name) else return none
-  if number > run.step { none } else { @steps.row((run.lineage.owner(name, number), number)) }
+  if number > run.step { none } else { @steps.row(run.key(name, number)) }
 }
 
 // The last step that a run has received.
@@ -178,8 +192,7 @@ pub fn Runs.step_of(self, name: Name, run: Run, number: Size) -> Step {
   proved require @holds(name, run)
 
   if number > run.step { fail Rejection.ahead }
-  @steps.get((run.lineage.owner(name, number), number))
-    else panic("a run's steps are never removed")
+  @steps.get(run.key(name, number)) else panic("a run's steps are never removed")
 }
 
 // Returns the forecasts with which a step was acknowledged.
@@ -224,8 +237,9 @@ pub fn Runs.start(edit self, name: Name, date: time.Date, archive: Archive) {
   claim @leaves_others(old self, name)
 
   @check_can_add(name)
-  @runs.insert(name, Run {})
-  @steps.insert((name, 0), Step { event: :start, view: archive.view_on(date) })
+  run = Run { serial: @next_serial() }
+  @runs.insert(name, run)
+  @steps.insert((run.id(name), 0), Step { event: :start, view: archive.view_on(date) })
 }
 
 // Adds a run that has just received one of the parent's steps, and has yet to acknowledge it.
@@ -252,9 +266,10 @@ pub fn Runs.branch(edit self, name: Name, parent: Name, number: Size) {
   if number > source.step { fail Rejection.ahead }
   @check_can_add(name)
 
-  lineage = source.lineage.branch(parent, number)
+  lineage = source.lineage.branch(source.id(parent), number)
   if lineage.depth() > max_depth { fail Rejection.deep }
-  @runs.insert(name, Run { origin: Origin { parent, step: number }, lineage, step: number })
+  serial = @next_serial()
+  @runs.insert(name, Run { serial, origin: Origin { parent, step: number }, lineage, step: number })
 }
 
 // Sets the forecasts for the run's current step, in place of any that it had.
@@ -367,8 +382,13 @@ pub fn Runs.finish(edit self, name: Name, archive: Archive) {
 
 fn Runs.add_step(edit self, name: Name, event: Event, view: View) {
   run = @run(name)
-  @steps.insert((name, run.step + 1), Step { event, view, earned_by: run.pending })
+  @steps.insert((run.id(name), run.step + 1), Step { event, view, earned_by: run.pending })
   @runs.put(name, Run { ..run, step: run.step + 1, pending: [] })
+}
+
+fn Runs.next_serial(edit self) -> Size {
+  @last_serial += 1
+  @last_serial
 }
 
 fn Runs.check_can_add(self, name: Name) {
