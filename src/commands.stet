@@ -29,6 +29,7 @@ pub fn respond(edit connection: listener.Connection, request: Request) {
 
   claim before Runs.advance(_, run, step, _) { request == :next(run, step) }
   claim before Runs.finish(_, run, _) { request == :finish(run) }
+  claim before Runs.remove(_, run) { request == :remove(run) }
 
   // No reply is begun until the request's change has been made and saved.
   claim before send(_, _) { is_saved(request) }
@@ -94,6 +95,10 @@ pub fn respond(edit connection: listener.Connection, request: Request) {
       change(state => state.runs.finish(run, state.archive))
       send(edit connection, replies.status(database.state().runs, run))
     }
+    :remove(run) => {
+      change(state => state.runs.remove(run))
+      send(edit connection, replies.ok("removed"))
+    }
     :read(run, step) => send_step(edit connection, run, step)
     :known(run) => send_figures(edit connection, run, database.state().runs.run(run).step, none)
     :status(run) => send(edit connection, replies.status(database.state().runs, run))
@@ -126,6 +131,7 @@ spec fn is_saved(request: Request) -> Bool {
     :acknowledge(_, _, _) => Runs.acknowledge returned _ and saved_state.Database.change returned _
     :next(_, _) => Runs.advance returned _ and saved_state.Database.change returned _
     :finish(_) => Runs.finish returned _ and saved_state.Database.change returned _
+    :remove(_) => Runs.remove returned _ and saved_state.Database.change returned _
     else => true
   }
 }

@@ -29,14 +29,18 @@ fn ask(request: Str) -> Text { ask_on("client", request) }
 
 fn load(title: Str, rows: Str) -> Text { ask("LOAD {title}\n{rows}\nEND") }
 
+fn restart() {
+  power_loss()
+  start([])
+  scenarios.close("client")
+}
+
 // ## Loading
 
 test "a release can be sent again, even after a power failure, but not with other figures" {
   with_server(() => {
     expect load("2024-02-10 jan", "cpi 2024-01 101.5\narrivals 2024-01 900") == "OK loaded"
-    power_loss()
-    start([])
-    scenarios.close("client")
+    restart()
     expect load("2024-02-10 jan", "arrivals 2024-01 900\ncpi 2024-01 101.50") == "OK unchanged"
     expect load("2024-02-10 jan", "arrivals 2024-01 901\ncpi 2024-01 101.5") == "ERR conflict"
     expect load("2024-02-10 jan", "arrivals 2024-01 900") == "ERR conflict"
@@ -881,6 +885,128 @@ test "runs and branches in older data are the same as new ones" {
   with_data(branched_data, () => { expect describe(family) == replies })
 }
 
+// ## Removing
+
+fn remove(run: Str) { expect ask("REMOVE {run}") == "OK removed" }
+
+// Takes the run "a" through the sample's releases, and removes it.
+fn remove_trial() {
+  load_island_file()
+  _ = ask("START a 2024-03-01")
+  _ = step("a 0", "arrivals 2024-02 1030")
+  expect ack("a 1", "arrivals 2024-03 1160") == "OK forecasts=1"
+  expect ask("FINISH a") == "OK step=2 date=2024-12-01 event=finish forecasts=0"
+  remove("a")
+}
+
+test "a removed run is missing on any connection and after a restart, and the releases stay" {
+  with_server(() => {
+    remove_trial()
+    expect ask("RUNS") == "OK runs=0"
+    for request in [
+      "STATUS a",
+      "READ a 0",
+      "NEXT a 0",
+      "SCORE a",
+      "COMPARE a a",
+      "BRANCH b a 0",
+      "REMOVE a",
+      "FINISH a",
+      "ACK a 0\ngdp 2030 1\nEND",
+    ] {
+      expect ask_on("second", request) == "ERR missing"
+    }
+
+    restart()
+    expect ask("RUNS") == "OK runs=0"
+    expect describe(["a"]).all(reply => reply == "ERR missing")
+    expect ask(island_file) == "OK unchanged\n".repeat(4).trim_end()
+  })
+}
+
+test "a removed run's name is free for START or BRANCH, and a refused REMOVE changes nothing" {
+  score = """
+    arrivals first n=1 bias=-20 mae=20 rmse=20
+    arrivals latest n=1 bias=-20 mae=20 rmse=20
+    OK step=1 date=2024-02-10 event=release:january scored=1 waiting=0
+    """
+  with_server(() => {
+    remove_trial()
+    expect ask("START a 2024-02-01") == "OK step=0 date=2024-02-01 event=start"
+    expect ask("READ a 1") == "ERR ahead"
+    expect ask("NEXT a 0") == "ERR unacknowledged"
+    expect ask("HISTORY a") == "step=0 date=2024-02-01 event=start forecasts=0\nOK steps=1"
+
+    _ = step("a 0", "arrivals 2024-01 880")
+    restart()
+    expect ask("SCORE a") == score
+
+    _ = ask("START b 2024-03-10")
+    expect ack("b 0", "arrivals 2024-03 1160") == "OK forecasts=1"
+    remove("b")
+    _ = ask("BRANCH b a 0")
+    expect ask("STATUS b") == "OK step=0 date=2024-02-01 event=start forecasts=0 parent=a:0"
+    remove("b")
+
+    for (request, code) in [
+      ("REMOVE", "arguments"),
+      ("REMOVE a b", "arguments"),
+      ("REMOVE A b", "arguments"),
+      ("REMOVE A", "bad_name"),
+      ("REMOVE nobody", "missing"),
+    ] {
+      expect ask(request) == "ERR {code}"
+    }
+
+    expect ask("SCORE a") == score
+  })
+}
+
+test "removing a run and using its name again changes none of its family, even in older data" {
+  first = each(0..4)
+  second = each(0..3)
+  with_data(branched_data, () => {
+    var left = copy family
+    for at in [first, second, 0] {
+      run = left.remove(at)
+      before = describe(left)
+      remove(run)
+      expect describe(left) == before
+
+      _ = ask("START {run} 2024-03-10")
+      expect step("{run} 0").ends_with("OK step=1 date=2024-04-10 event=release:march")
+      restart()
+      expect describe(left) == before
+
+      remove(run)
+      expect describe(left) == before
+    }
+  })
+}
+
+test "a run under its relatives' old name is just like one under a fresh name" {
+  beginning = each("START ? 2024-02-01", "BRANCH ? c 0", "BRANCH ? d 1", "BRANCH ? c 2")
+  var transcripts = List<List<Text>>()
+  for run in ["fresh", "a", "b"] {
+    with_data(branched_data, () => {
+      for old_run in ["a", "b"] { remove(old_run) }
+      restart()
+      var replies: List<Text> = [ask(beginning.replace("?", run))]
+      for number in 0..3 {
+        replies += [
+          ack("{run} {number}", "arrivals 2024-0{number + 1} 1"),
+          ask("NEXT {run} {number}"),
+        ]
+      }
+
+      expect ask("STATUS {run}").starts_with("OK step=3 ")
+      transcripts.push(replies + describe([run, "c", "d"]))
+    })
+  }
+
+  expect transcripts.all(transcript => transcript == transcripts[0])
+}
+
 // ## What a run can't tell
 
 test "no reply or refusal depends on what's published after the run's date" {
@@ -1193,11 +1319,7 @@ test "the server agrees with a plain model, even after a power failure, and no r
     var actions = List.filled_by(6, _ => choices.load(edit rng))
     actions.push(:start("run-0", choices.dates[1]))
     for round in 0..80 {
-      if round == 50 {
-        power_loss()
-        start([])
-        scenarios.close("client")
-      }
+      if round == 50 { restart() }
 
       for action in actions {
         reply = ask(action.request())

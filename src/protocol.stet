@@ -14,6 +14,7 @@ pub type Request =
   | acknowledge(run: Name, step: Size, forecasts: List<Figure>)
   | next(run: Name, step: Size)
   | finish(run: Name)
+  | remove(run: Name)
   | read(run: Name, step: Size)
   | known(run: Name)
   | status(run: Name)
@@ -44,6 +45,7 @@ pub fn parse(line: Str, rows: [Text]) -> Request {
     ["ACK", run, step] => :acknowledge(parse_name(run), parse_step(step), parse_figures(rows))
     ["NEXT", run, step] => :next(parse_name(run), parse_step(step))
     ["FINISH", run] => :finish(parse_name(run))
+    ["REMOVE", run] => :remove(parse_name(run))
     ["READ", run, step] => :read(parse_name(run), parse_step(step))
     ["KNOWN", run] => :known(parse_name(run))
     ["STATUS", run] => :status(parse_name(run))
@@ -60,8 +62,8 @@ pub fn parse(line: Str, rows: [Text]) -> Request {
 }
 
 fn is_command(word: Str) -> Bool {
-  word is "LOAD" | "START" | "BRANCH" | "ACK" | "NEXT" | "FINISH" | "READ" | "KNOWN" | "STATUS"
-    | "FORECASTS" | "SCORE" | "HORIZONS" | "ERRORS" | "COMPARE" | "HISTORY" | "RUNS"
+  word is "LOAD" | "START" | "BRANCH" | "ACK" | "NEXT" | "FINISH" | "REMOVE" | "READ" | "KNOWN"
+    | "STATUS" | "FORECASTS" | "SCORE" | "HORIZONS" | "ERRORS" | "COMPARE" | "HISTORY" | "RUNS"
 }
 
 // Returns the figures in order of series and period.

@@ -35,12 +35,25 @@ fn Run.key(self, name: Name, number: Size) -> StepKey {
   (@lineage.owner(@id(name), number), number)
 }
 
+fn Run.has_step(self, name: Name, key: StepKey) -> Bool {
+  key.1 <= @step and @key(name, key.1) == key
+}
+
+fn Run.family(self, name: Name) -> RunId { @key(name, 0).0 }
+
 // Returns the run that was sent the ACK for one of this run's steps. Those forecasts are stored
 // with the next step, so it's whichever run took that, or has yet to.
 pub fn Run.forecaster(self, name: Name, number: Size) -> RunId { @key(name, number + 1).0 }
 
+// A family is all the runs that have the same step 0.
+data RunIndexes { family: store.Index<RunId> }
+
+RunIndexes is store.Indexes<Name, Run> {
+  fn add_keys(edit self, name: Name, run: Run) { @family.add(run.family(name)) }
+}
+
 pub type Runs {
-  runs: store.Table<Name, Run> = store.Table(),
+  runs: store.Table<Name, Run, store.InMemory, RunIndexes> = store.Table(),
   steps: store.Table<StepKey, Step> = store.Table(),
   last_serial: Size = 0,
 }
@@ -192,7 +205,7 @@ pub fn Runs.step_of(self, name: Name, run: Run, number: Size) -> Step {
   proved require @holds(name, run)
 
   if number > run.step { fail Rejection.ahead }
-  @steps.get(run.key(name, number)) else panic("a run's steps are never removed")
+  @steps.get(run.key(name, number)) else panic("a step is kept while any run has it")
 }
 
 // Returns the forecasts with which a step was acknowledged.
@@ -378,6 +391,27 @@ pub fn Runs.finish(edit self, name: Name, archive: Archive) {
   }
 
   @add_step(name, :finish, view)
+}
+
+// Removes a run, and those of its steps that no other run has. They may include some that it had
+// from a run that's been removed already.
+pub fn Runs.remove(edit self, name: Name) {
+  run = @run(name)
+  @runs.remove(name)
+  for number in @count_shared(name, run)..run.step + 1 { @steps.remove(run.key(name, number)) }
+}
+
+// Returns how many of a removed run's steps some other run has. They're always its first ones,
+// since two runs that have parted never meet again.
+fn Runs.count_shared(self, name: Name, run: Run) -> Size {
+  var count: Size = 0
+  for row in @runs.all_with_key(it => it.family, run.family(name)) {
+    while count <= run.step and row.read(other => other.has_step(row.key(), run.key(name, count))) {
+      count += 1
+    }
+  }
+
+  count
 }
 
 fn Runs.add_step(edit self, name: Name, event: Event, view: View) {

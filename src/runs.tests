@@ -30,4 +30,11 @@ test "there can be 100,000 runs, and no more" {
 
   expect runs.start("another", date, releases) fails :full
   expect runs.branch("another", "run-0", 0) fails :full
+
+  // A removed run doesn't count, even if a branch still has its steps.
+  runs.remove("run-1")
+  runs.branch("another", "run-0", 0)
+  runs.remove("run-0")
+  runs.start("run-1", date, releases)
+  expect runs.start("run-0", date, releases) fails :full
 }
