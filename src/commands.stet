@@ -1,18 +1,19 @@
 // Carries out a request. A write gets its reply only once it's on disk, and a read sees only what's
-// on disk, so a crash can't take back anything that a client has been told.
+// on disk, so a crash can't take back anything that a client has been told. Each request
+// looks at its run in just one state, since at any wait it may be removed, and its name used again.
 import cores
 import tasks
 import server/listener
 import server/rules
 import server/saved_state
-import ./archive { Archive, View }
+import ./archive { Archive }
 import ./assessments
 import ./comparisons
 import ./figures { Name }
 import ./protocol { Request }
 import ./rejection { Early, Rejection }
 import ./replies
-import ./runs { Runs }
+import ./runs { Delivery, Runs }
 import ./scores
 import ./state { database, State }
 
@@ -36,14 +37,24 @@ pub fn respond(edit connection: listener.Connection, request: Request) {
   claim if succeeds { is_saved(request) }
 
   // A reply has the figures of the run and step that were asked for. Another run may be far ahead.
-  claim before send_figures(_, name, number, since) {
+  claim before send_figures(_, delivery) {
+    (any Runs.news(_, _, _) returned found { found == delivery })
+      or any Runs.known(_, _, _) returned found { found == delivery }
+  }
+
+  claim before Runs.news(_, name, number) {
     match request {
       :start(run, _) => name == run and number == 0
       :next(run, step) => name == run and number == step + 1
       :read(run, step) => name == run and number == step
-      :branch(run, _, step) => name == run and number == step and since is none
+      else => false
+    }
+  }
+
+  claim before Runs.known(_, name, number) {
+    match request {
+      :branch(run, _, step) => name == run and number == step
       :known(run) => name == run
-        and since is none
         and any Runs.run(_, asked) returned found { asked == run and number == found.step }
       else => false
     }
@@ -76,31 +87,47 @@ pub fn respond(edit connection: listener.Connection, request: Request) {
       send(edit connection, replies.ok(if is_new { "loaded" } else { "unchanged" }))
     }
     :start(run, date) => {
-      change(state => state.runs.start(run, date, state.archive))
-      send_step(edit connection, run, 0)
+      delivery = change(state => {
+        state.runs.start(run, date, state.archive)
+        state.runs.news(run, 0)
+      })
+
+      send_figures(edit connection, delivery)
     }
     :branch(run, parent, step) => {
-      change(state => state.runs.branch(run, parent, step))
-      send_figures(edit connection, run, step, none)
+      delivery = change(state => {
+        state.runs.branch(run, parent, step)
+        state.runs.known(run, step)
+      })
+
+      send_figures(edit connection, delivery)
     }
     :acknowledge(run, step, forecasts) => {
       change(state => state.runs.acknowledge(run, step, forecasts, state.archive))
       send(edit connection, replies.ok("forecasts={forecasts.size}"))
     }
     :next(run, step) => {
-      change(state => state.runs.advance(run, step, state.archive))
-      send_step(edit connection, run, step + 1)
+      delivery = change(state => {
+        state.runs.advance(run, step, state.archive)
+        state.runs.news(run, step + 1)
+      })
+
+      send_figures(edit connection, delivery)
     }
     :finish(run) => {
-      change(state => state.runs.finish(run, state.archive))
-      send(edit connection, replies.status(database.state().runs, run))
+      reply = change(state => {
+        state.runs.finish(run, state.archive)
+        replies.status(state.runs, run)
+      })
+
+      send(edit connection, reply)
     }
     :remove(run) => {
       change(state => state.runs.remove(run))
       send(edit connection, replies.ok("removed"))
     }
-    :read(run, step) => send_step(edit connection, run, step)
-    :known(run) => send_figures(edit connection, run, database.state().runs.run(run).step, none)
+    :read(run, step) => send_figures(edit connection, database.state().runs.news(run, step))
+    :known(run) => send_figures(edit connection, known_now(run))
     :status(run) => send(edit connection, replies.status(database.state().runs, run))
     :forecasts(run, step) => {
       forecasts = database.state().runs.forecasts(run, step)
@@ -158,40 +185,18 @@ fn send_report(
   send(edit connection, reply)
 }
 
-fn send_step(edit connection: listener.Connection, run: Name, number: Size) {
-  // All that's left out is what the run had at the step before.
-  claim before send_figures(_, name, sent, since) {
-    name == run
-      and sent == number
-      and if since is some(view) {
-        any Runs.step(_, owner, asked) returned previous {
-          owner == run and asked == number - 1 and previous.view == view
-        }
-      } else {
-        number == 0
-      }
-  }
-
-  since: View? = if number == 0 { none } else { database.state().runs.step(run, number - 1).view }
-  send_figures(edit connection, run, number, since)
+fn known_now(run: Name) -> Delivery {
+  state = database.state()
+  state.runs.known(run, state.runs.run(run).step)
 }
 
-// Sends what a run knew at one of its steps, apart from what it had in the view `since`. That may
-// be most of the archive, so it goes a release at a time, and other clients get a turn in between.
-// They can't change what's in a view.
-fn send_figures(edit connection: listener.Connection, run: Name, number: Size, since: View?) {
-  // Figures are only read through the view of this very step, which the run has received.
-  claim before Archive.standing_figures(_, view, _) {
-    any Runs.step(_, name, asked) returned received {
-      name == run and asked == number and received.view == view
-    }
-  }
-
+// Sends a step's figures. They may be most of the archive, so they go a release at a time, and
+// other clients get a turn in between. They can't change what's in a view.
+fn send_figures(edit connection: listener.Connection, delivery: Delivery) {
+  // Figures are only read through the view of this very step.
+  claim before Archive.standing_figures(_, view, _) { view == delivery.step.view }
   claim before Archive.releases_in(_, view, earlier) {
-    earlier == since
-      and any Runs.step(_, name, asked) returned received {
-        name == run and asked == number and received.view == view
-      }
+    view == delivery.step.view and earlier == delivery.since
   }
 
   // None of the step's releases is passed over.
@@ -201,7 +206,7 @@ fn send_figures(edit connection: listener.Connection, run: Name, number: Size, s
     }
   }
 
-  step = database.state().runs.step(run, number)
+  Delivery { number, step, since } = delivery
   stamps = database.state().archive.releases_in(step.view, since)
   for done, stamp in stamps {
     invariant every each in stamps[..done] { Archive.standing_figures(stamp: each) returned _ }

@@ -1,6 +1,7 @@
 // These tests run the real main on a simulated network, disk and clock.
 import net
 import random
+import sim
 import tasks
 import server/scenarios { power_loss, send_sigterm, set_disk_fault, start, wait, write_bytes }
 import ./model { Action, Model, Row }
@@ -1005,6 +1006,46 @@ test "a run under its relatives' old name is just like one under a fresh name" {
   }
 
   expect transcripts.all(transcript => transcript == transcripts[0])
+}
+
+// Writes that arrive together are saved together, before any of them replies.
+fn ask_at_once(requests: [Text]) -> List<Text> {
+  simulate(only: [], () => {
+    sim.set_max_delay(0s)
+    tasks.map_index(requests.size, i => ask_on("client-{i}", requests[i]))
+  })
+}
+
+test "a new run gets its own figures, even if it's at once removed and replaced by a later one" {
+  request = each("START b 2024-03-01", "BRANCH b a 0")
+  with_server(() => {
+    start_island_run()
+    answers = ask_at_once([request, "REMOVE b", "START b 2025-01-01"])
+    expect answers[0] == ask("KNOWN a") or answers[0] == "ERR exists"
+  })
+}
+
+test "a step that's been taken is confirmed, even if its run is at once removed" {
+  (request, reply) =
+    each(("NEXT a 0", february), ("FINISH a", "OK step=1 date=2024-12-01 event=finish forecasts=0"))
+  with_server(() => {
+    start_island_run()
+    expect ack("a 0", "gdp 2030 1") == "OK forecasts=1"
+    answers = ask_at_once([request, "BRANCH witness a 1", "REMOVE a"])
+    was_taken = answers[1].contains("OK step=1 ")
+    expect answers[0] == reply or (answers[0] == "ERR missing" and not was_taken)
+  })
+}
+
+test "requests that race with a removal get all of their usual reply, or find the run missing" {
+  request = each("KNOWN a", "READ a 3", "COMPARE a b", "BRANCH e a 3")
+  with_data(branched_data, () => {
+    usual = ask(if request.starts_with("BRANCH") { "KNOWN a" } else { request })
+    answers = ask_at_once([request, "REMOVE a", "REMOVE a"])
+    expect answers[0] == usual or answers[0] == "ERR missing"
+    expect answers[1..].sorted() == ["ERR missing", "OK removed"]
+    if request.starts_with("BRANCH") { expect ask("KNOWN e") == answers[0] }
+  })
 }
 
 // ## What a run can't tell

@@ -15,6 +15,9 @@ pub type Event = start | release(Name) | finish
 // so it's here that the forecasts for the step before it are locked.
 pub data Step { event: Event, view: View, earned_by: List<Figure> = [] }
 
+// What to send for a step: the figures in its view, apart from those in the view `since`.
+pub data Delivery { number: Size, step: Step, since: View? }
+
 pub data Origin { parent: Name, step: Size }
 
 pub data Run {
@@ -206,6 +209,34 @@ pub fn Runs.step_of(self, name: Name, run: Run, number: Size) -> Step {
 
   if number > run.step { fail Rejection.ahead }
   @steps.get(run.key(name, number)) else panic("a step is kept while any run has it")
+}
+
+// Returns what a step added to what the run knew.
+pub fn Runs.news(self, name: Name, number: Size) -> Delivery {
+  // All that's left out is what the run had at the step before.
+  claim if succeeds {
+    result.number == number
+      and @received(name, number) == some(result.step)
+      and if number == 0 {
+        result.since is none
+      } else {
+        @received(name, number - 1) is some(previous) and result.since == some(previous.view)
+      }
+  }
+
+  since: View? = if number == 0 { none } else { @step(name, number - 1).view }
+  Delivery { number, step: @step(name, number), since }
+}
+
+// Returns all that a run knew at a step.
+pub fn Runs.known(self, name: Name, number: Size) -> Delivery {
+  claim if succeeds {
+    result.number == number
+      and @received(name, number) == some(result.step)
+      and result.since is none
+  }
+
+  Delivery { number, step: @step(name, number), since: none }
 }
 
 // Returns the forecasts with which a step was acknowledged.
