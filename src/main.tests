@@ -283,6 +283,7 @@ test "wherever a session is cut, each request that had begun gets one reply, and
     :branch("b", "a", 0),
     :ack("b", 0, rows),
     :finish("b"),
+    :remove("a"),
     :runs,
   ]
   last = each(0..actions.size)
@@ -1160,6 +1161,7 @@ test "a request that repeats or clashes with an unsaved write isn't answered unt
     ("NEXT a 0", "ACK a 0\ngdp 2030 2\nEND", "ERR locked"),
     ("FINISH a", "FINISH a", "OK step=1 date=2024-12-01 event=finish forecasts=0"),
     ("BRANCH b a 0", "START b 2024-01-01", "ERR exists"),
+    ("REMOVE a", "REMOVE a", "ERR missing"),
   )
   loses_power = each(false, true)
   with_server(() => {
@@ -1236,6 +1238,25 @@ test "whatever fails, a change to a run is made whole or not at all, and a confi
     power_loss()
     start([])
     if status == changed { expect ask_on("later", "STATUS {run}") == changed }
+  })
+}
+
+test "whatever fails, a run is removed whole or not at all, and never comes back once that's confirmed" {
+  set_time_limit(120s)
+  questions = ["HISTORY b", "COMPARE a b"]
+  with_data(branched_data, () => {
+    before = questions.map(question => ask(question))
+    branch = ask("SCORE c")
+    reply = simulate(() => ask("REMOVE b"))
+
+    for connection in ["after", "later"] {
+      answers = questions.map(question => ask_on(connection, question))
+      is_gone = answers.all(answer => answer == "ERR missing")
+      expect (is_gone and reply != "ERR unsaved") or (answers == before and reply != "OK removed")
+      expect ask_on(connection, "SCORE c") == branch
+      power_loss()
+      start([])
+    }
   })
 }
 
@@ -1452,4 +1473,30 @@ test "runs that keep forecasting the same things agree with the model, and swapp
   })
 
   expect compared > 0
+}
+
+test "runs that keep being branched, removed and named again agree with the model" {
+  set_time_limit(120s)
+  var rng = random.new(each(0..24)), plain = Model.new()
+  with_server(() => {
+    var actions = List.filled_by(20, _ => scattered_load(edit rng)).flat_map(it => it)
+    actions.push(:start("run-0", "2024-12-27"))
+    for round in 0..150 {
+      if round == 100 { restart() }
+
+      (run, other) = ("run-{rng.below(4)}", "run-{rng.below(4)}")
+      any_step = rng.below(plain.last_step(run) + 1)
+      actions += match rng.below(20) {
+        0 => [Action.remove(other)]
+        1 => [Action.remove(other), :start(other, "2024-12-27")]
+        2..=6 => [Action.remove(other), :branch(other, run, any_step)]
+        else => rival_actions(edit rng, plain, run, other)
+      }
+
+      actions += [:runs, :read(run, any_step), :forecasts(run, any_step), :score(run)]
+      actions += [:horizons(run), :compare(run, other)]
+      for action in actions { expect ask(action.request()) == plain.reply(action) }
+      actions.clear()
+    }
+  })
 }

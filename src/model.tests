@@ -13,6 +13,7 @@ pub type Action =
   | ack(run: Text, step: Size, rows: List<Row>)
   | next(run: Text, step: Size)
   | finish(run: Text)
+  | remove(run: Text)
   | read(run: Text, step: Size)
   | forecasts(run: Text, step: Size)
   | known(run: Text)
@@ -32,6 +33,7 @@ pub fn Action.request(self) -> Text {
     :ack(run, step, rows) => "ACK {run} {step}\n{lines(rows)}END"
     :next(run, step) => "NEXT {run} {step}"
     :finish(run) => "FINISH {run}"
+    :remove(run) => "REMOVE {run}"
     :read(run, step) => "READ {run} {step}"
     :forecasts(run, step) => "FORECASTS {run} {step}"
     :known(run) => "KNOWN {run}"
@@ -95,6 +97,10 @@ fn Model.apply(edit self, action: Action) -> Text {
     :ack(run, number, rows) => @ack(run, number, rows)
     :next(run, number) => @next(run, number)
     :finish(run) => @finish(run)
+    :remove(run) => {
+      refuse_if(@runs.swap_remove(run) is none, "missing")
+      "OK removed"
+    }
     :read(run, number) => @read(run, number)
     :forecasts(run, number) => {
       rows = @step(run, number).forecasts

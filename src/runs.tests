@@ -1,3 +1,5 @@
+import random
+
 test "branches can be nested until one has steps from 1,000 other runs" {
   date = time.Date { year: 2024, month: 1, day: 1 }
   forecast = Figure { series: "gdp", period: "2030", value: 1 }
@@ -37,4 +39,31 @@ test "there can be 100,000 runs, and no more" {
   runs.remove("run-0")
   runs.start("run-1", date, releases)
   expect runs.start("run-0", date, releases) fails :full
+}
+
+test "the steps that are stored are just those that some run has, in any order of removal" {
+  date = time.Date { year: 2024, month: 1, day: 1 }
+  forecast = Figure { series: "gdp", period: "2030", value: 1 }
+  var rng = random.new(each(0..20)), releases = Archive.new(), runs = Runs.new()
+  for round in 0..200 {
+    _ = releases.load(date, "r{round}", [Figure { series: "cpi", period: "2023", value: 1 }])
+    name: Name = "run-{rng.below(6)}"
+    parent: Name = "run-{rng.below(6)}"
+    match (runs.runs.get(name), runs.runs.get(parent)) {
+      (none, none) => runs.start(name, time.Date { ..date, year: 2023 }, releases)
+      (none, some(source)) => runs.branch(name, parent, rng.below(source.step + 1))
+      (some(run), _) => if rng.below(3) == 0 {
+        runs.remove(name)
+      } else {
+        runs.acknowledge(name, run.step, [forecast], releases)
+        runs.advance(name, run.step, releases)
+      }
+    }
+
+    needed = runs.runs.all().to_list().flat_map(((owner, run)) => {
+      List.filled_by(run.step + 1, number => run.key(owner, number))
+    })
+
+    expect Set.of(runs.steps.all().keys()) == Set.of(needed)
+  }
 }
