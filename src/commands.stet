@@ -34,6 +34,7 @@ pub fn respond(edit connection: listener.Connection, request: Request) {
 
   // No reply is begun until the request's change has been made and saved.
   claim before send(_, _) { is_saved(request) }
+  claim before sweep() { is_saved(request) }
   claim if succeeds { is_saved(request) }
 
   // A reply has the figures of the run and step that were asked for. Another run may be far ahead.
@@ -124,6 +125,7 @@ pub fn respond(edit connection: listener.Connection, request: Request) {
     }
     :remove(run) => {
       change(state => state.runs.remove(run))
+      sweep()
       send(edit connection, replies.ok("removed"))
     }
     :read(run, step) => send_figures(edit connection, database.state().runs.news(run, step))
@@ -160,6 +162,16 @@ spec fn is_saved(request: Request) -> Bool {
     :finish(_) => Runs.finish returned _ and saved_state.Database.change returned _
     :remove(_) => Runs.remove returned _ and saved_state.Database.change returned _
     else => true
+  }
+}
+
+// Frees the room that removed runs still take, a batch at a time. They're gone even if this is cut
+// short, and then the next removal or the next start finishes the job.
+pub fn sweep() {
+  while database.state().runs.has_leftovers() {
+    change(state => state.runs.sweep()) catch failure {
+      return Log.line("can't free a removed run's room yet: {failure}")
+    }
   }
 }
 

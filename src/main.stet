@@ -8,6 +8,7 @@ import system
 import tasks
 import server/listener
 import server/saved_state
+import ./commands
 import ./state { database }
 import ./talk
 
@@ -35,6 +36,7 @@ fn main() {
   options = cli.read<Options>("replay")
   folder: Path = options.data?.path() else "data"
   with saved_state.Store = database.open_in(folder) {
+    commands.sweep()
     database.upkeep().run(() => listen(options.port))
   }
 }

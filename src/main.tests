@@ -1260,6 +1260,35 @@ test "whatever fails, a run is removed whole or not at all, and never comes back
   })
 }
 
+test "a long run stays removed if the power or the disk fails while its steps are being deleted" {
+  set_time_limit(120s)
+  loses_power = each(false, true)
+  steps = List.filled_by(2_500, number => "ACK a {number}\ngdp 2030 1\nEND\nNEXT a {number}\n")
+  with_server(() => {
+    _ = write_bytes("loader", "{release_file(2_500)}START a 2024-01-01\n{steps.join("")}", 2m)
+    _ = ask("BRANCH b a 3")
+    branch = describe(["b"])
+    expect ask("STATUS a").starts_with("OK step=2500 ")
+
+    set_disk_fault(:slow(1s))
+    (reply, _) = tasks.all(
+      () => ask("REMOVE a"),
+      () => {
+        wait(1.5s)
+        if loses_power { power_loss() } else { set_disk_fault(:full) }
+      },
+    )
+    expect reply == if loses_power { "" } else { "OK removed" }
+
+    set_disk_fault(:ok)
+    if loses_power { start([]) }
+    expect ask_on("after", "START a 2024-01-01") == "OK step=0 date=2024-01-01 event=start"
+    restart()
+    expect ask("HISTORY a") == "step=0 date=2024-01-01 event=start forecasts=0\nOK steps=1"
+    expect describe(["b"]) == branch
+  })
+}
+
 test "runs, branches and pending forecasts are as they were after a power failure" {
   with_server(() => {
     start_island_run()

@@ -9,6 +9,9 @@ import ./rejection { Rejection }
 const max_runs = 100_000
 const max_depth = 1_000
 
+// Deleting this many steps takes little enough memory for a server that's full.
+const steps_per_sweep = 500
+
 pub type Event = start | release(Name) | finish
 
 // One delivery to a run. Step 0 is what was known on the day that it started. A step never changes,
@@ -48,6 +51,9 @@ fn Run.family(self, name: Name) -> RunId { @key(name, 0).0 }
 // with the next step, so it's whichever run took that, or has yet to.
 pub fn Run.forecaster(self, name: Name, number: Size) -> RunId { @key(name, number + 1).0 }
 
+// A removed run whose steps from `next` on have yet to be deleted.
+data Leftover { run: Run, next: Size }
+
 // A family is all the runs that have the same step 0.
 data RunIndexes { family: store.Index<RunId> }
 
@@ -58,6 +64,7 @@ RunIndexes is store.Indexes<Name, Run> {
 pub type Runs {
   runs: store.Table<Name, Run, store.InMemory, RunIndexes> = store.Table(),
   steps: store.Table<StepKey, Step> = store.Table(),
+  leftovers: store.Table<RunId, Leftover> = store.Table(),
   last_serial: Size = 0,
 }
 
@@ -424,12 +431,31 @@ pub fn Runs.finish(edit self, name: Name, archive: Archive) {
   @add_step(name, :finish, view)
 }
 
-// Removes a run, and those of its steps that no other run has. They may include some that it had
-// from a run that's been removed already.
-pub fn Runs.remove(edit self, name: Name) {
-  run = @run(name)
+// Removes a run, and begins to delete those of its steps that no other run has. They may include
+// some that it had from a run that's been removed already. Any past the limit are left for `sweep`.
+pub fn Runs.remove(edit self, name: Name, limit: Size = steps_per_sweep) {
+  run = Run { ..@run(name), pending: [] }
   @runs.remove(name)
-  for number in @count_shared(name, run)..run.step + 1 { @steps.remove(run.key(name, number)) }
+  @delete_steps(run.id(name), Leftover { run, next: @count_shared(name, run) }, limit)
+}
+
+pub fn Runs.has_leftovers(self) -> Bool { @leftovers.size() > 0 }
+
+// Deletes some more of the steps that removed runs have left.
+pub fn Runs.sweep(edit self, limit: Size = steps_per_sweep) {
+  for (id, leftover) in @leftovers.all().limit(1).to_list() { @delete_steps(id, leftover, limit) }
+}
+
+fn Runs.delete_steps(edit self, id: RunId, leftover: Leftover, limit: Size) {
+  Leftover { run, next } = leftover
+  end = min(next + limit, run.step + 1)
+  for number in next..end { @steps.remove(run.key(id.name, number)) }
+
+  if end > run.step {
+    @leftovers.remove(id)
+  } else {
+    @leftovers.put(id, Leftover { run, next: end })
+  }
 }
 
 // Returns how many of a removed run's steps some other run has. They're always its first ones,

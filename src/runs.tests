@@ -53,12 +53,16 @@ test "the steps that are stored are just those that some run has, in any order o
       (none, none) => runs.start(name, time.Date { ..date, year: 2023 }, releases)
       (none, some(source)) => runs.branch(name, parent, rng.below(source.step + 1))
       (some(run), _) => if rng.below(3) == 0 {
-        runs.remove(name)
+        runs.remove(name, limit: 1 + rng.below(3))
       } else {
         runs.acknowledge(name, run.step, [forecast], releases)
         runs.advance(name, run.step, releases)
       }
     }
+
+    // Other changes may come between the batches.
+    if rng.below(4) > 0 { continue }
+    while runs.has_leftovers() { runs.sweep(limit: 2) }
 
     needed = runs.runs.all().to_list().flat_map(((owner, run)) => {
       List.filled_by(run.step + 1, number => run.key(owner, number))

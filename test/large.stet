@@ -1,6 +1,6 @@
 // Runs the built server on the largest requests, with many clients at once, with its memory full,
-// and on long runs. The test runner starts this in an empty folder, with the program's path in
-// PROGRAM and a free port in PORT.
+// on long runs and on one trial after another. The test runner starts this in an empty folder, with
+// the program's path in PROGRAM and a free port in PORT.
 import exec
 import net
 import settings
@@ -153,12 +153,7 @@ fn check_long_run(port: net.Port) {
 fn check_daily_runs(port: net.Port) {
   socket = net.connect("127.0.0.1", port)
   var connection = listener.wrap_outgoing(socket.id(), 2m)
-  first = time.Date { year: 2009, month: 12, day: 31 }.day_number()
-  dates = List.filled_by(5_011, at => time.Date.from_day_number(first + at))
-  for date in dates[1..5_001] {
-    _ = ask(edit connection, "LOAD {date} daily\nfx {date} 1\nEND")
-  }
-
+  dates = load_days(edit connection, 5_000, ahead: 10)
   for (run, value) in [("v", 2), ("w", 4)] {
     _ = ask(edit connection, "START {run} {dates[0]}")
     for step in 0..=5_000 {
@@ -178,6 +173,62 @@ fn check_daily_runs(port: net.Port) {
     taken = best_time(edit connection, request, ending)
     check(taken < 1s, "{request} took {taken}")
   }
+}
+
+// Removing a run takes some memory for each step, but a long one can go even when there's none
+// left.
+fn check_removal_when_full(port: net.Port) {
+  socket = net.connect("127.0.0.1", port)
+  var connection = listener.wrap_outgoing(socket.id(), 2m)
+  run = "r".repeat(64)
+  _ = ask(edit connection, "START {run} 9000-06-01")
+  for step in 0..10_000 {
+    _ = ask(edit connection, "LOAD 9001-01-15 r{step}\ncpi 2000 1\nEND")
+    _ = ask(edit connection, "ACK {run} {step}\n{rows(3, 9999, "1")}")
+    check(ask(edit connection, "NEXT {run} {step}").size == 2, "stepping")
+  }
+
+  _ = ask(edit connection, "ACK {run} 10000\n{rows(forecast_count, 9999, "1")}")
+  _ = ask(edit connection, "BRANCH twig {run} 0")
+  _ = fill_with_forecasts(port)
+  check(ask(edit connection, "REMOVE twig") == ["OK removed"], "removing a branch with memory full")
+  check(ask(edit connection, "REMOVE {run}") == ["OK removed"], "removing with memory full")
+  check(ask(edit connection, "START {run} 1000-01-01")[0].starts_with("OK "), "using its room")
+}
+
+// Fifty runs of 50,000 forecasts take their turns, on a server that has room for about five.
+fn check_trials(port: net.Port) {
+  socket = net.connect("127.0.0.1", port)
+  var connection = listener.wrap_outgoing(socket.id(), 2m)
+  dates = load_days(edit connection, 200, ahead: 250)
+  for trial in 1..=50 {
+    _ = ask(edit connection, "START t{trial} {dates[0]}")
+    for step in 0..200 {
+      forecasts = dates[step + 1..step + 251].map(date => "fx {date} 2\n").join("")
+      reply = ask(edit connection, "ACK t{trial} {step}\n{forecasts}END")
+      check(reply == ["OK forecasts=250"], "acknowledging in trial {trial}")
+      check(ask(edit connection, "NEXT t{trial} {step}").size == 2, "stepping in trial {trial}")
+    }
+
+    began = Clock.monotonic()
+    check(ask(edit connection, "REMOVE t{trial}") == ["OK removed"], "removing trial {trial}")
+    taken = Clock.monotonic() - began
+    check(taken < 1s, "REMOVE took {taken}")
+  }
+
+  check(ask(edit connection, "RUNS") == ["OK runs=0"], "RUNS after the trials")
+}
+
+// Loads a figure on each of `count` days from 2010-01-01. Returns the dates from the day before the
+// first, until `ahead` days after the last.
+fn load_days(edit connection: listener.Connection, count: Size, ahead: Size) -> List<time.Date> {
+  first = time.Date { year: 2009, month: 12, day: 31 }.day_number()
+  dates = List.filled_by(1 + count + ahead, at => time.Date.from_day_number(first + at))
+  for date in dates[1..count + 1] {
+    _ = ask(edit connection, "LOAD {date} daily\nfx {date} 1\nEND")
+  }
+
+  dates
 }
 
 fn best_time(edit connection: listener.Connection, request: Str, ending: Str) -> Duration {
@@ -217,4 +268,6 @@ fn main() {
   with_server(port, "full", "256M", () => check_reads_when_full(port))
   with_server(port, "long", "2G", () => check_long_run(port))
   with_server(port, "daily", "2G", () => check_daily_runs(port))
+  with_server(port, "removal", "32M", () => check_removal_when_full(port))
+  with_server(port, "trials", "32M", () => check_trials(port))
 }

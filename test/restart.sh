@@ -31,6 +31,8 @@ ask 'LOAD 2024-02-10 jan\narrivals 2024-01 900\nEND' 'OK loaded'
 ask 'START a 2024-02-01' 'OK step=0 date=2024-02-01 event=start'
 ask 'ACK a 0\narrivals 2024-01 880\nEND' 'OK forecasts=1'
 ask 'NEXT a 0' 'arrivals 2024-01 900 2024-02-10' 'OK step=1 date=2024-02-10 event=release:jan'
+ask 'START b 2024-02-01' 'OK step=0 date=2024-02-01 event=start'
+ask 'REMOVE b' 'OK removed'
 
 kill -9 "$pid"
 wait "$pid" 2> /dev/null || true
@@ -40,6 +42,7 @@ ask 'STATUS a' 'OK step=1 date=2024-02-10 event=release:jan forecasts=0'
 ask 'ACK a 0\narrivals 2024-01 900\nEND' \
   "ERR locked the next step has been delivered, so those forecasts can't change"
 ask 'FORECASTS a 0' 'arrivals 2024-01 880' 'OK forecasts=1'
+ask 'STATUS b' "ERR missing there's no run with that name"
 
 kill "$pid"
 wait "$pid" || { echo "the server didn't exit cleanly on SIGTERM"; exit 1; }
