@@ -19,8 +19,13 @@ pub State is saved_state.Stored {
     proved require is_kept
 
     if not tx.skips_proof {
-      // **Locked forecasts.** No change alters a step that any run has received.
-      proved require after.runs.keeps_history(before.runs)
+      // Runs share only their first steps, and none has a step that's waiting to be deleted.
+      spec was_forest = before.runs.is_forest()
+      proved require if was_forest { after.runs.is_forest() }
+
+      // **Locked forecasts.** No change alters a step that any run has received, except to remove
+      // that very run.
+      proved require if was_forest { after.runs.keeps_history(before.runs) }
 
       // **Holding back.** No change gives a run a step that it hasn't earned with a forecast.
       proved require after.runs.earns_each_step(before.runs)
@@ -33,7 +38,7 @@ pub State is saved_state.Stored {
 
       // A run's date never goes back, so a step that's read again isn't ahead of the run. Nor does
       // a run lose a release that it had.
-      proved require if did_fit and before.runs.is_valid() { after.runs.is_valid() }
+      proved require if was_forest and did_fit and before.runs.is_valid() { after.runs.is_valid() }
 
       // No figure is stored apart from a release, where it would be scored but never sent.
       proved require if before.archive.is_valid() { after.archive.is_valid() }
