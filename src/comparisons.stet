@@ -118,6 +118,7 @@ pub fn compare(runs: Runs, name_a: Name, name_b: Name, archive: Archive) -> Comp
   var outcomes = Outcomes.new(archive, view)
   var seen = Seen.new(), total = Comparison {}
   for date, steps_a in own_steps(runs, a, b) {
+    // The pairs of every later date were fair.
     invariant every entry in total.entries {
       entry.pair.is_fair(runs, name_a, name_b) and entry.is_measured_in(archive, view)
     }
