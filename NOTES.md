@@ -71,6 +71,8 @@
   revision was loaded. That revision is left out until both have taken it in by FINISH.
 - A removed run's steps and forecasts keep their room for as long as some branch has them, and no
   longer. It still counts among the 1,000 runs that such a branch may have steps from.
+- If a crash or a failing disk interrupts a REMOVE once the run is gone, the rest of its room is freed
+  by the next REMOVE or the next start.
 - COMPARE still leaves out an ACK that two branches have from a removed run.
 - A reply is about the run that had the name when the request was carried out, and is sent whole even
   if that run is removed meanwhile. A client that goes on using the name isn't told that it's now

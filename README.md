@@ -11,8 +11,11 @@ stet build
 tmp/main --port 7400 --data data
 ```
 It listens on 127.0.0.1 only, has no accounts, and keeps everything in the `--data` folder. SIGTERM
-stops it cleanly. A file of releases is just a list of requests, so any TCP client can load one. In
-bash, this loads the four in the sample:
+stops it cleanly. Data from before REMOVE opens as it is, but an older build may then refuse it, so
+copy the folder first if you might go back.
+
+A file of releases is just a list of requests, so any TCP client can load one. In bash, this loads the
+four in the sample:
 ```sh
 exec 3<> /dev/tcp/127.0.0.1/7400
 cat samples/island.txt >&3
@@ -97,6 +100,7 @@ for its STATUS or what's KNOWN to it.
 | `NEXT run step` | Locks that step's forecasts, and sends the next release. Asking again gets the same reply. |
 | `BRANCH run parent step` | Starts a run with the parent's history up to that step, which it has yet to acknowledge, and sends what was known there. |
 | `FINISH run` | Locks the current step's forecasts, ends the run's forecasting, and moves it past the last release. It sends no figures, so READ the new step for those. Send it again to take in releases loaded since. |
+| `REMOVE run` | Removes a run at any step, with its steps and forecasts, and replies `OK removed`. |
 | `SCORE run` | Scores each series against the `first` figures, and against the `latest` that the run has, which are called `final` once it has finished. |
 | `HORIZONS run` | Scores each series, unit and horizon apart, against the same figures as SCORE. |
 | `ERRORS run series` | Lists the forecasts of that series that HORIZONS scores, with their errors. |
@@ -128,8 +132,8 @@ reads `final` only if both have finished.
 - A line may have 256 bytes, a release 10,000 figures and an ACK 1,000 forecasts. There may be
   100,000 releases and 100,000 runs, and a branch may have steps from 1,000 others. It's all held in
   memory, at about 100 bytes for each figure or forecast, and for each run that a branch has steps
-  from. Once memory is three quarters full, writes are refused, and a very long reply may be cut off.
-  ERRORS needs about 400 bytes for each row that it sends.
+  from. Once memory is three quarters full, writes that add data are refused, and a very long reply
+  may be cut off. ERRORS needs about 400 bytes for each row that it sends.
 
 A new release is refused whole if it has a figure for a period that begins after the release's date,
 so projections can't be loaded. The reply is `ERR early`, and names one such series and period. A
@@ -140,6 +144,12 @@ the last, up to W53 in every year. An early release that's already stored is use
 **A wrong date that passes this check can't be told from a right one.** February's figures are
 accepted under 2024-02-10 in mistake for 2024-03-10, and runs then get them a month early. A release
 can't be withdrawn, so check the dates before you load.
+
+**Anyone who can connect can remove any run, and there's no undo.** A removed run gets `ERR missing`,
+is no longer listed or counted, and leaves its name and its room free. REMOVE works even when memory
+is full. The run's branches stay exactly as they were: they keep the steps and forecasts that they had
+from it, whose room is freed when the last of them goes. They also keep its name in `parent=`, though
+a new run of that name isn't their parent.
 
 If a request has begun, and you close your sending side or a time limit passes before it's complete,
 it changes nothing and gets `ERR incomplete`, after the replies to those before it. The limits are a
@@ -169,11 +179,15 @@ These are proved, for each request from after it's parsed until its reply is wor
   and no others, so a client that held the latest figures holds them again.
 - **Holding back.** A run that hasn't finished takes no step until it has given a forecast.
 - **Locked forecasts.** An accepted ACK sets just the forecasts that were sent, and the next step
-  locks those. No write changes a step that a run has received, the forecasts that it locked, or its
-  figures, even by loading a release with an earlier date.
+  locks those. Until a run is removed, no write changes a step that it has received, the forecasts that
+  it locked, or its figures, even by loading a release with an earlier date.
 - **Branches.** A new branch has exactly its parent's steps, figures and locked forecasts up to the
   branching point, no others, and no forecasts pending. A request for one run leaves every other
   run's place and pending forecasts alone.
+- **Removing.** REMOVE is accepted just when there's such a run, and then there's none. Every other run
+  keeps all of its steps and forecasts, even those that it had from the removed one. Whatever had its
+  name before, a new run shares no ACK with any other, apart from those that a branch inherits. Freeing
+  the room is only tested.
 - **Valid requests are accepted.** Within the limits, the rules let through a new release that isn't
   early, a START or a BRANCH with a new name, an ACK of the current step for periods that the run has
   no figure for, and then NEXT (if there's a later release) or FINISH. The store can still fail to
@@ -204,6 +218,10 @@ These are only tested:
 - The day on which a period begins, for every year, quarter, month and week from year 0 to 9999, and
   for random days.
 - That older data with an early release in it opens, and is delivered and scored.
+- That older data with branches in it opens unchanged, and that its runs can be removed in any order.
+- That a run under a used name gets word for word the replies that it would under a fresh one.
+- That removals leave just the steps that some run has. On the built server, fifty trials of 50,000
+  forecasts fit in 32 MB if each is removed, and a long run can be removed once memory is full.
 - That swapping the runs in a comparison only swaps the numbers.
 - The division and square root in `rmse`.
 - That the same release is accepted again, and that a run with steps from 1,000 others can be branched.
@@ -229,7 +247,7 @@ checked not to edit or remove a stored release or figure.
 | protocol, commands, replies, rejection | Parse a request, carry it out, and word its reply. |
 | figures | Names, periods and values. |
 | archive | The releases, and the unchanging views through which runs read them. Its lemmas are in proofs/archive. |
-| runs, lineage | Runs, their steps, and how a branch shares its parent's. |
+| runs, lineage | Runs, their steps, how a branch shares its parent's, and which go with a removed run. |
 | scores, accuracy | Match forecasts to figures, and measure the errors. |
 | horizons, forecasts | How far ahead each forecast was made, and which ones repeat another. |
 | assessments, comparisons | Score one run by horizon, and compare two. |
