@@ -162,7 +162,8 @@ is `unsaved` when nothing changed and `unsure` when it may have. Those two, `unk
 for.
 
 ## What's proved, and what's tested
-These are proved, for each request from after it's parsed until its reply is worded:
+These rules are proved of the code that carries out a request. Reading the request and writing its
+reply are only tested.
 - **Confirming.** A write gets no OK, and no figures, until it has been accepted and saved.
 - **Loading.** A confirmed release is stored under its date with the figures that were sent, and no
   others. No write changes it, adds to it or removes it.
@@ -185,36 +186,38 @@ These are proved, for each request from after it's parsed until its reply is wor
   branching point, no others, and no forecasts pending. A request for one run leaves every other
   run's place and pending forecasts alone.
 - **Removing.** REMOVE is accepted just when there's such a run, and then there's none. Every other run
-  keeps all of its steps and forecasts, even those that it had from the removed one. Whatever had its
-  name before, a new run shares no ACK with any other, apart from those that a branch inherits. Freeing
-  the room is only tested.
+  keeps all of its steps and forecasts, even those that it had from the removed one. A new run under
+  the same name starts with none of the old one's, unless it's branched from a run that has them.
+  Freeing the room is only tested.
 - **Valid requests are accepted.** Within the limits, the rules let through a new release that isn't
   early, a START or a BRANCH with a new name, an ACK of the current step for periods that the run has
   no figure for, and then NEXT (if there's a later release) or FINISH. The store can still fail to
-  save one.
+  save one. Counting the 1,000 runs that a branch may have steps from is only tested.
 - **Scores.** Each of a run's forecasts, whether locked, inherited or pending, is counted once: as
   scored if the run has a figure for it, and otherwise as waiting. Its errors go to its own series,
   and are against the first and the latest figures that the run has. `bias` and `mae` are their exact
   means, rounded to six places, and the sum of their squares is exact.
-- **Horizons.** HORIZONS counts each of the named run's forecasts once, and ERRORS each of the named
-  series', by the same rule. Just the latest step's counts for a series, period and horizon, and it's
-  scored or waiting as in a score, on the figures that the run has. The rest are superseded. ERRORS
-  lists just the scored ones, and HORIZONS has just their errors under each series, unit and horizon.
-  Working out a unit and a horizon is only tested, and so is the subtraction in a row of ERRORS.
+- **Horizons.** For each series, period and horizon, a run's last forecast is scored or waiting, as in
+  a score, and its earlier ones are superseded. None is missed or counted twice. HORIZONS sums up just
+  the scored ones, and ERRORS lists just those of the series that you name. Working out a unit and a
+  horizon is only tested, and so is the subtraction in a row of ERRORS.
 - **Fair comparisons.** Each pair that COMPARE counts has a forecast from each of the named runs, of
   the same series and period, made on the same date. There's at most one for a series, period and
   horizon. It's scored just when a release that both runs have taken in has its figure, and both sides'
   errors and `closer` go by the first and the latest of those. Finding the pairs is only tested: that
   none is missed, that they're the last ones, and that just the shared ACKs are left out.
 
-The proofs assume that the store's library works as it says, and that the data was all written by
-this server, starting from an empty folder. They don't rule out a panic or a shortage of memory,
-either of which ends one connection.
+The proofs assume that the store's library works as it says, and that this version of the server
+wrote all the data, starting from an empty folder. **If your data is from before REMOVE,** it's
+converted as it's opened, and that conversion is only tested. Keeping your runs' steps and forecasts,
+even when another run is removed, depends on it.
+
+The proofs don't rule out a panic or a shortage of memory, either of which ends one connection.
 
 These are only tested:
 - Parsing requests, and wording and sending replies, including the order of rows and which code a
-  refusal has. So is that a reply has every figure that it should, and what STATUS, HISTORY,
-  FORECASTS and RUNS show.
+  refusal has.
+- That a reply has every figure that it should, and what STATUS, HISTORY, FORECASTS and RUNS show.
 - The day on which a period begins, for every year, quarter, month and week from year 0 to 9999, and
   for random days.
 - That older data with an early release in it opens, and is delivered and scored.
@@ -225,13 +228,14 @@ These are only tested:
 - That swapping the runs in a comparison only swaps the numbers.
 - The division and square root in `rmse`.
 - That the same release is accepted again, and that a run with steps from 1,000 others can be branched.
-- That what's confirmed survives a crash, a power failure or a failing disk, for each kind of write.
+- That what's confirmed survives a crash, a power failure or a failing disk, for each kind of write,
+  so that a removed run never comes back.
 - That a run's replies and refusals are word for word the same whatever is published after its date.
   A client can still learn of later releases through another run, or by trying to load one.
 - That a request that's cut short at any byte changes nothing, and gets `incomplete`.
 - Races between clients, the time limits, and sending a long file before reading any reply.
-- The largest requests, and reading and scoring a run once memory is full, on the built server. So is
-  that pending forecasts don't slow HISTORY and SCORE on a run of 20,000 steps, and that HORIZONS,
+- The largest requests, and reading and scoring a run once memory is full, on the built server.
+- That pending forecasts don't slow HISTORY and SCORE on a run of 20,000 steps, and that HORIZONS,
   ERRORS and COMPARE each take under a second on runs of 50,000 forecasts.
 
 Every command is also compared with a plain model on random requests, with values of any size, every
