@@ -54,3 +54,57 @@ The short cases are on samples/island.txt.
 - CRLF, tabs, a byte order mark, odd numbers, huge steps, a missing END, commands among rows, an HTTP
   request, and 60 MB of requests sent before any reply was read.
 - A second server on the same folder, and a folder that's reached through a link or replaced in use.
+
+## 2027-01-08, a second review, at 2807edd
+The code is as it was for the review above, so its bug is still open. I looked where it didn't: at the
+limits, slow and careless clients, a failing disk and the oldest data. I found one small bug. I saw no
+wrong figure or score for what had been loaded, and no confirmed write was lost.
+
+### Bug: with little memory, and that full, a very deep branch can't be removed
+- **Input.** Start the server with `STET_MEMORY=32M`, and load 1,000 daily releases of one figure. Start
+  a run before them, and give every run of this chain a name of 64 characters. Then, 999 times: ACK one
+  forecast, send NEXT, branch at the new step, remove the parent and go on with the branch. Take one
+  more step. Start other runs, each with an ACK of 1,000 forecasts, until a write gets `ERR unsaved`,
+  which takes about 240. On a new connection, REMOVE the last branch.
+- **The right answer.** `OK removed`, since README.md says "REMOVE works even when memory is full".
+- **What it did.** It reset the connection with no reply, and the run was still there. It did the same
+  after a restart, and worked once three of the other runs had been removed.
+- **How far it goes.** Few users will meet it. It didn't happen under 48 MB or 64 MB, nor under 32 MB
+  with names of 20 characters. Under 16 MB, those were enough.
+
+### More on the slow START and BRANCH
+KNOWN, and READ of a FINISH step, are slow on the same archive. With 600 vintages, each took 11 s to
+send 9,600 rows.
+
+### For the owner to decide
+These follow the ten above. Neither README.md nor NOTES.md names the first two.
+
+11. **A file that's sent without reading the replies is only partly loaded.** In bash,
+    `cat samples/island.txt > /dev/tcp/127.0.0.1/7400` succeeds, but loaded just two of the four
+    releases each time, and the log says nothing. Files of 100 and 5,000 also stopped at two. A forecast
+    of 1030 for February's arrivals then scores `final … bias=30`, and not -10. I haven't called it a
+    bug, since the rest were never confirmed and README.md's way works. But it says that "any TCP
+    client" will do, and no request lists the releases. Should it warn of this, or should there be one?
+12. **A client that reads a long reply slowly is cut off.** START's 300,000 rows ended in a reset when
+    the client paused for 70 s, or read 20 rows a second. A pause of 50 s, or 100 rows a second, was
+    fine. The run has started, so `READ run 0` is the way to get them again.
+13. **With memory full, item 8 isn't only about ERRORS or very long replies.** Under
+    `STET_MEMORY=128M`, KNOWN and READ were reset at a release of 10,000 figures. So was a LOAD of one,
+    with no `ERR unsaved`. Under 32 MB, so were RUNS and a HORIZONS of 1,000 forecasts. Under 1 GB, all
+    were answered.
+
+### What else I tried, on the built server
+- Data from two builds older than the last review's (2af3cde and 0b79647), with kills as it was first
+  opened. Its runs read the same, and went on doing so as the others were removed in random order.
+- Four clients writing and removing, through 40 kills and stops timed to fall in a rewrite of the log.
+- A limit on file size that made writes fail. Reads and REMOVE worked, and writes did once it was lifted.
+- Flipping bits in the data files, and emptying or deleting each. The server had all the data, or exited
+  with 4.
+- Filling memory with releases of several shapes, and starting again under the same limit.
+- The limits of 100,000 releases and runs. Each report on 99,999 steps from 1,000 runs took under 1 s.
+- Runs of 9 million forecasts, with nine reports at once, a REMOVE among them, and another client's
+  writes, which waited under 0.1 s. The slowest report on its own was a COMPARE of 13 s.
+- 1,505 clients stepping at once, which is all that the server took on this machine. It takes 4 under
+  64 MB. The next gets `ERR full`.
+- SIGTERM, a half-close and a bad line in a long file of releases, and a reply sent back as requests.
+- Lines of 255 to 257 bytes, other spellings of dates, and unusual spaces.
