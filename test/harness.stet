@@ -1,0 +1,51 @@
+// Helpers for the scripts that run the built server. The test runner starts a script in an empty
+// folder, with the program's path in PROGRAM and a free port in PORT.
+import exec
+import net
+import server/listener
+
+pub fn check(condition: Bool, what: Str) {
+  if condition { return }
+  Console.print("failed: {what}")
+  panic("a check failed")
+}
+
+// Returns the lines of the reply, of which the last begins with OK or ERR.
+pub fn ask(edit connection: listener.Connection, request: Str) -> List<Text> {
+  connection.send("{request}\n")
+  var lines = List<Text>()
+  loop {
+    line = connection.read_line(1_000).utf8_lossy()
+    lines.push(line)
+    if line.starts_with("OK") or line.starts_with("ERR") { return lines }
+  }
+}
+
+// Rows for as many series, each with a name of the greatest length.
+pub fn rows(count: Size, period: Int, value: Str) -> Text {
+  List.filled_by(count, index => "{index.zero_pad(64)} {period} {value}\n").join("") + "END"
+}
+
+pub fn best_time(edit connection: listener.Connection, request: Str, ending: Str) -> Duration {
+  var best: Duration = forever
+  for _ in 0..10 {
+    began = Clock.monotonic()
+    reply = ask(edit connection, request)
+    best = min(best, Clock.monotonic() - began)
+    check(reply[reply.size - 1].ends_with(ending), request)
+  }
+
+  best
+}
+
+pub fn with_server<E>(port: net.Port, folder: Str, memory: Setting, checks: fn() fails E) {
+  program = Env.get("PROGRAM") else panic("PROGRAM isn't set")
+  command = exec.any_program(program, ["--port", "{port}", "--data", folder])
+  limit = exec.EnvVar { name: "STET_MEMORY", value: memory }
+  options = exec.Start { output: :pipe, error: :inherit, settings: [limit] }
+  :started(server) = exec.start(command, options) else panic("the server didn't start")
+  if Exec.stream(server, :output)?.next() is none { panic("the server didn't start") }
+
+  checks()
+  check(exec.stop(server, :term, 10s) is :exited(0), "stopping")
+}
