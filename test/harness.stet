@@ -2,6 +2,7 @@
 // folder, with the program's path in PROGRAM and a free port in PORT.
 import exec
 import net
+import time
 import server/listener
 
 pub fn check(condition: Bool, what: Str) {
@@ -24,6 +25,15 @@ pub fn ask(edit connection: listener.Connection, request: Str) -> List<Text> {
 // Rows for as many series, each with a name of the greatest length.
 pub fn rows(count: Size, period: Int, value: Str) -> Text {
   List.filled_by(count, index => "{index.zero_pad(64)} {period} {value}\n").join("") + "END"
+}
+
+pub fn days_after(date: Str, count: Int) -> time.Date {
+  first = time.Date.parse(date) else panic("that isn't a date")
+  time.Date.from_day_number(first.day_number() + count)
+}
+
+pub fn load(edit connection: listener.Connection, title: Str, figures: [Text]) {
+  check(ask(edit connection, "LOAD {title}\n{figures.join("\n")}\nEND") == ["OK loaded"], title)
 }
 
 pub fn best_time(edit connection: listener.Connection, request: Str, ending: Str) -> Duration {
