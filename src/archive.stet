@@ -8,6 +8,13 @@ import ./rejection { Early, Rejection }
 
 const max_releases = 100_000
 
+// Once some releases have this many figures for each series and period in the archive, it's quicker
+// to look up the latest for each than to read the releases.
+pub const min_figures_per_period = 4
+
+// A release's remnant is what stands of it, if that's at most one in this many of its figures.
+const remnant_share = 16
+
 // A release's place in the order of publication. Serial numbers count from 1 in the order of
 // loading, which also settles the order of the releases of one day.
 pub data Stamp { day: time.DayNumber, serial: Size }
@@ -415,6 +422,17 @@ pub fn Archive.latest_value(self, view: View, series: Name, period: Period) -> V
   claim if result is some(value) { @is_latest(view, series, period, value) }
   claim (result is not none) == @knows(view, series, period)
 
+  (_, value) = try @latest(view, series, period)
+  value
+}
+
+fn Archive.latest(self, view: View, series: Name, period: Period) -> (Stamp, Value)? {
+  claim if result is some((stamp, value)) {
+    @seen(view, series, period, stamp) == some(value) and @stands(view, series, period, stamp)
+  }
+
+  claim (result is not none) == @knows(view, series, period)
+
   proof bounds_by_stamp(series, period, view.through)
   for row in @figures.all()
       .under((series, period))
@@ -431,36 +449,45 @@ pub fn Archive.latest_value(self, view: View, series: Name, period: Period) -> V
       @seen(view, series, period, row.key().2) == some(row.value())
     }
 
-    if view.has(row.key().2) { return row.value() }
+    if view.has(row.key().2) { return (row.key().2, row.value()) }
   }
 
   none
 }
 
+// Whether these are just the figures to send for one release in a view.
+spec fn Archive.are_standing(self, view: View, stamp: Stamp, vintages: [Vintage]) -> Bool {
+  (every vintage in vintages {
+    vintage.published.day_number() == stamp.day and @is_standing(view, stamp, vintage.figure)
+  })
+    and every figure: Figure {
+      if @is_standing(view, stamp, figure) {
+        any vintage in vintages { vintage.figure == figure }
+      }
+    }
+}
+
+// Whether a release in the view gave this figure, and no later one there has revised it.
+spec fn Archive.is_standing(self, view: View, stamp: Stamp, figure: Figure) -> Bool {
+  Figure { series, period, value } = figure
+  @seen(view, series, period, stamp) == some(value) and @stands(view, series, period, stamp)
+}
+
+spec fn Archive.were_published(self, date: time.Date, vintages: [Vintage]) -> Bool {
+  every vintage in vintages {
+    Figure { series, period, value } = vintage.figure
+    vintage.published.day_number() <= date.day_number()
+      and @had_published(vintage.published, series, period, value)
+  }
+}
+
 // Returns a release's figures, apart from those that a later release in the view has revised.
 pub fn Archive.standing_figures(self, view: View, stamp: Stamp) -> List<Vintage> {
   // **No looking ahead.** A figure only comes out through a view whose date it was published by.
-  claim every vintage in result {
-    Figure { series, period, value } = vintage.figure
-    vintage.published.day_number() <= view.date().day_number()
-      and @had_published(vintage.published, series, period, value)
-  }
+  claim @were_published(view.date(), result)
 
-  // **The latest figures.** Each is one that this release gave, and that hasn't been revised.
-  claim every vintage in result {
-    Figure { series, period, value } = vintage.figure
-    vintage.published.day_number() == stamp.day
-      and @seen(view, series, period, stamp) == some(value)
-      and @stands(view, series, period, stamp)
-  }
-
-  // None of those is left out.
-  claim every figure: Figure {
-    Figure { series, period, value } = figure
-    if @seen(view, series, period, stamp) == some(value) and @stands(view, series, period, stamp) {
-      any vintage in result { vintage.figure == figure }
-    }
-  }
+  // **The latest figures.** They're all that this release gave, and that haven't been revised.
+  claim @are_standing(view, stamp, result)
 
   if not view.has(stamp) { return [] }
   standing = @figures_of(stamp).filter(figure => not @is_revised(view, figure, stamp))
@@ -488,6 +515,96 @@ fn Archive.is_revised(self, view: View, figure: Figure, stamp: Stamp) -> Bool {
   }
 
   false
+}
+
+// ## Reading releases that have mostly been revised
+
+// Returns what `standing_figures` would for some of these releases, without reading all that they
+// gave. It has only those of which little still stands, so it's small, and the others are quick to
+// read for what they send.
+pub fn Archive.remnants(self, view: View, stamps: [Stamp]) -> Map<Stamp, List<Vintage>> {
+  claim every stamp: Stamp {
+    if result.get(stamp) is some(vintages) {
+      @were_published(view.date(), vintages) and @are_standing(view, stamp, vintages)
+    }
+  }
+
+  given = stamps.sum(stamp => @figure_count(stamp))
+  if @has_more_periods_than(given / min_figures_per_period) { return Map() }
+
+  var found = Map.of(stamps, stamp => (stamp, List<Vintage>()))
+  var last: (Name, Period)? = none
+  loop {
+    invariant every stamp, vintages in found {
+      every vintage in vintages {
+        vintage.published.day_number() == stamp.day and @is_standing(view, stamp, vintage.figure)
+      }
+    }
+
+    invariant every stamp, vintages in found {
+      every figure: Figure {
+        if @is_standing(view, stamp, figure) and not is_after(figure.series, figure.period, last) {
+          any vintage in vintages { vintage.figure == figure }
+        }
+      }
+    }
+
+    (series, period) = @period_after(last) else return found
+    if @latest(view, series, period) is some((stamp, value))
+        and edit found.get(stamp) is some(vintages) {
+      vintages.push(Vintage { figure: Figure { series, period, value }, published: stamp.date() })
+      if vintages.size * remnant_share > @figure_count(stamp) { _ = found.swap_remove(stamp) }
+    }
+
+    last = (series, period)
+  }
+}
+
+fn Archive.figure_count(self, stamp: Stamp) -> Int { @figures.count_by(it => it.release, stamp) }
+
+// An archive with few revisions pays for this in vain, so it reads straight on, which is several
+// times quicker than `period_after`. It only jumps when it meets a revision.
+fn Archive.has_more_periods_than(self, limit: Int) -> Bool {
+  var rows = @figures.all(), count = 0
+  var last: (Name, Period)? = none
+  while count <= limit {
+    (series, period, _) = rows.next()?.key() else return false
+    if last is some((same, again)) and same == series and again == period {
+      rows = @figures.all().after((series, period))
+    } else {
+      last = (series, period)
+      count += 1
+    }
+  }
+
+  true
+}
+
+spec fn is_after(series: Name, period: Period, last: (Name, Period)?) -> Bool {
+  if last is some(done) { (series, period) > done } else { true }
+}
+
+// Returns the next series and period that has a figure, passing over all of this one's revisions.
+fn Archive.period_after(self, last: (Name, Period)?) -> (Name, Period)? {
+  claim every key: FigureKey {
+    if @figures.row(key) is not none and is_after(key.0, key.1, last) {
+      result is some(next) and next <= (key.0, key.1)
+    }
+  }
+
+  var later = @figures.all()
+  if last is some((series, period)) {
+    // The prover can't tell how a bound compares with another name, so check what it leaves out.
+    var passed = @figures.all().through((series, period)).reversed()
+    if passed.next()?.key() is some(end) and (end.0 != series or end.1 != period) {
+      panic("a bound ends with the figures that it names")
+    }
+
+    later = later.after((series, period))
+  }
+
+  key = (try later.next()).key()
+  (key.0, key.1)
 }
 
 // ## Comparing two reads

@@ -6,7 +6,7 @@ import tasks
 import server/listener
 import server/rules
 import server/saved_state
-import ./archive { Archive }
+import ./archive { Archive, Stamp, Vintage }
 import ./assessments
 import ./comparisons
 import ./figures { Name }
@@ -70,6 +70,7 @@ pub fn respond(edit connection: listener.Connection, request: Request) {
 
   // Nothing else looks up figures, so nothing gets around those claims.
   claim never uses Archive.standing_figures except [send_figures]
+  claim never uses Archive.remnants except [send_figures]
   claim never uses Archive.first_value except [
     scores.score,
     assessments.assess,
@@ -187,14 +188,17 @@ pub fn send(edit connection: listener.Connection, text: Str) {
   connection.send_while_reading(text, max_read_ahead)
 }
 
-// Sends a reply that may take long to work out. Other clients are served meanwhile.
 fn send_report(
   edit connection: listener.Connection,
   report: pure fn(State) -> Text fails Rejection uses nothing,
 ) {
+  send(edit connection, compute(report))
+}
+
+// Works out something that may take long. Other clients are served meanwhile.
+fn compute<T: Copy + Owned>(work: pure fn(State) -> T fails Rejection uses nothing) -> T {
   state = database.state()
-  reply = cores.compute(() => report(state)) else fail listener.EndReason.aborted
-  send(edit connection, reply)
+  cores.compute(() => work(state)) else fail listener.EndReason.aborted
 }
 
 fn known_now(run: Name) -> Delivery {
@@ -207,6 +211,7 @@ fn known_now(run: Name) -> Delivery {
 fn send_figures(edit connection: listener.Connection, delivery: Delivery) {
   // Figures are only read through the view of this very step.
   claim before Archive.standing_figures(_, view, _) { view == delivery.step.view }
+  claim before Archive.remnants(_, view, _) { view == delivery.step.view }
   claim before Archive.releases_in(_, view, earlier) {
     view == delivery.step.view and earlier == delivery.since
   }
@@ -214,19 +219,33 @@ fn send_figures(edit connection: listener.Connection, delivery: Delivery) {
   // None of the step's releases is passed over.
   claim if succeeds {
     any Archive.releases_in(_, _, _) returned picked {
-      every each in picked { Archive.standing_figures(stamp: each) returned _ }
+      every each in picked { was_read(each) }
     }
   }
 
   Delivery { number, step, since } = delivery
   stamps = database.state().archive.releases_in(step.view, since)
-  for done, stamp in stamps {
-    invariant every each in stamps[..done] { Archive.standing_figures(stamp: each) returned _ }
 
-    vintages = database.state().archive.standing_figures(step.view, stamp)
+  // Most steps have too few releases to have remnants, so they needn't wait for another thread.
+  remnants: Map<Stamp, List<Vintage>> = if stamps.size < archive.min_figures_per_period {
+    Map()
+  } else {
+    compute(state => state.archive.remnants(step.view, stamps))
+  }
+
+  for done, stamp in stamps {
+    invariant every each in stamps[..done] { was_read(each) }
+
+    vintages = remnants.get(stamp) else database.state().archive.standing_figures(step.view, stamp)
     send(edit connection, replies.vintage_rows(vintages))
     if not tasks.yield_now() { fail listener.EndReason.aborted }
   }
 
   send(edit connection, replies.ok(replies.step_words(number, step)))
+}
+
+// Whether a release's standing figures have been looked up, in either way.
+spec fn was_read(release: Stamp) -> Bool {
+  Archive.standing_figures(stamp: release) returned _
+    or any Archive.remnants(_, _, _) returned found { found.has(release) }
 }
