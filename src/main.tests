@@ -320,6 +320,30 @@ test "a browser gets no reply" {
   })
 }
 
+// ## Clients that leave
+
+fn count_dropped(since: scenarios.Checkpoint) -> Int {
+  since.log_lines().count(line => line.contains("any later requests were dropped"))
+}
+
+test "a file whose replies aren't read is logged as dropped, and can be loaded again" {
+  with_server(() => {
+    since = scenarios.checkpoint()
+    socket = net.connect("127.0.0.1", 8090)
+    expect Net.write(socket, island_file) is :sent
+    Net.close(socket)
+    wait(1s)
+    expect count_dropped(since) == 1
+
+    expect send_last(island_file, :closes_sending_side).ends_with("OK loaded\n")
+    expect count_dropped(since) == 1
+    _ = ask("START a 2024-03-01")
+    _ = ack("a 0", "arrivals 2024-02 1030")
+    _ = ask("FINISH a")
+    expect ask("SCORE a").contains("arrivals final n=1 bias=-10 mae=10 rmse=10")
+  })
+}
+
 // ## Starting
 
 // January's arrivals are first put at 900, and then revised to 950 and to 940.
