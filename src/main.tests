@@ -344,6 +344,36 @@ test "a file whose replies aren't read is logged as dropped, and can be loaded a
   })
 }
 
+test "however and whenever a client leaves, its last request is carried out or one line is logged" {
+  set_time_limit(120s)
+  first = each(release_file(3), "KNOWN a\n", "SCORE a\n", "REMOVE a\n", "STATUS nobody\n")
+  stay = each(1ms, 15ms, 25ms, 1s)
+  resets = each(false, true)
+  with_server(() => {
+    start_island_run()
+    set_disk_fault(:slow(10ms))
+    since = scenarios.checkpoint()
+    socket = net.connect("127.0.0.1", 8090)
+    expect Net.write(socket, "START b 2024-01-01\n{first}START last 2024-01-01\n") is :sent
+    wait(stay)
+    if resets { net.reset(socket) } else { Net.close(socket) }
+    wait(5s)
+
+    lines = count_dropped(since)
+    expect lines == 1 or (lines == 0 and ask("STATUS last").starts_with("OK "))
+  })
+}
+
+test "nothing is logged as dropped for a client that has had all of its replies" {
+  with_server(() => {
+    since = scenarios.checkpoint()
+    _ = send_last(each("RUNS\n", "RUNS", "HELLO\n"), each(Ending.all))
+    expect ask("RUNS") == "OK runs=0"
+    send_sigterm()
+    expect count_dropped(since) == 0
+  })
+}
+
 // ## Starting
 
 // January's arrivals are first put at 900, and then revised to 950 and to 940.
