@@ -29,6 +29,8 @@
 14. Once a removal is confirmed, that run never comes back, even after a crash.
 15. A new run under a name that I've used before behaves just as it would under a fresh one.
 16. Removing a run changes no release.
+17. If my connection breaks before a reply can be sent, one line of the log says that any later
+    requests were dropped.
 
 ## Other rules
 - A run is scored only on what it has received, since a score gives away the figure that it's measured
@@ -80,3 +82,5 @@
 - A connection is closed after an hour of silence between requests, or a minute within one. A request
   has five minutes to arrive. Spaces with no newline after them get a request's time limits, but no
   reply.
+- A connection that's reset between requests is also logged as having dropped any later ones, since
+  the server can't tell whether the reset discarded some.

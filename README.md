@@ -14,16 +14,34 @@ It listens on 127.0.0.1 only, has no accounts, and keeps everything in the `--da
 stops it cleanly. Data from before REMOVE opens as it is, but an older build may then refuse it, so
 copy the folder first if you might go back.
 
-A file of releases is just a list of requests, so any TCP client can load one. In bash, this loads the
-four in the sample:
+**A request is only sure to have been carried out once you've read its OK.** If a connection breaks
+before a reply can be sent, the server logs one line saying that `any later requests were dropped`.
+So **don't load a file with `cat samples/island.txt > /dev/tcp/127.0.0.1/7400`.** That command
+succeeds, but it leaves without reading, and only the first release or two may be loaded.
+
+A file of releases is just a list of LOAD requests. This bash function loads one of any size. It reads
+every reply while it sends, and fails if any release wasn't confirmed. You can then mend the file and
+load it again.
 ```sh
-exec 3<> /dev/tcp/127.0.0.1/7400
-cat samples/island.txt >&3
-head -n 4 <&3
+load_releases() (
+  exec 3<> /dev/tcp/127.0.0.1/7400 || exit 1
+  # The reply to this STATUS marks the end, whether or not there's such a run.
+  { cat "$1" && printf '\nSTATUS end-of-file\n' || echo unreadable; } >&3 &
+  failed=0
+  for ((number = 1; ; number++)); do
+    read -r reply <&3 || { echo 'the connection ended early' >&2; exit 1; }
+    case $reply in
+      'OK loaded' | 'OK unchanged') ;;
+      'OK step='* | 'ERR missing '*) exit "$failed" ;;
+      *) echo "release $number: $reply" >&2; failed=1 ;;
+    esac
+  done
+)
+
+load_releases samples/island.txt
 ```
-Each release gets its reply as soon as it's saved. A client may send 64 MB before it reads any, or
-less if the server is short of memory. With a larger file, read while you send, as by ending the
-`cat` line with `&`.
+Each release gets its reply as soon as it's saved. A client of your own may send 64 MB before it reads
+any, or less if the server is short of memory.
 
 Here is a run on those releases. The lines after `>` are the client's.
 ```text

@@ -75,6 +75,10 @@ pub fn send_goodbye(socket: net.Conn, reason: listener.EndReason) {
   match reason {
     :full => _ = Net.write(socket, replies.rejected(:full))
     :too_long => _ = Net.write(socket, replies.rejected(:long))
-    :draining | :idle | :stopped(_) | :closed | :aborted => {}
+    // Even between requests, a reset may have discarded some that the client had sent.
+    :aborted => Log.line(
+      "a connection broke before a reply could be sent, so any later requests were dropped"
+    )
+    :draining | :idle | :stopped(_) | :closed => {}
   }
 }
