@@ -374,6 +374,45 @@ test "nothing is logged as dropped for a client that has had all of its replies"
   })
 }
 
+// ## Clients that pause
+
+fn wide_rows(count: Size, period: Str) -> Text {
+  List.filled_by(count, series => "{series.zero_pad(64)} {period} 1").join("\n")
+}
+
+// Sends a request on a new connection, and reads nothing.
+fn send_unread(request: Str) -> net.Conn {
+  socket = net.connect("127.0.0.1", 8090)
+  expect Net.write(socket, "{request}\n") is :sent
+  socket
+}
+
+// Returns all that arrives until the server falls silent, closes or resets.
+fn read_rest(socket: net.Conn) -> Text {
+  var received = List<u8>()
+  while tasks.limit_waits(10s, () => Net.read(socket, edit received, 65_536)) is :ok(_) {}
+
+  received.utf8_lossy()
+}
+
+test "a client can pause in a long reply, and neither another client nor a shutdown waits for it" {
+  with_server(() => {
+    expect load("2010-01-01 wide", wide_rows(3_000, "2009")) == "OK loaded"
+    socket = send_unread("START a 2020-01-01")
+    wait(70s)
+    expect ask("STATUS a") == "OK step=0 date=2020-01-01 event=start forecasts=0"
+    lines = read_rest(socket).lines().map(line => copy line)
+    expect lines.size == 3_001 and lines[3_000] == "OK step=0 date=2020-01-01 event=start"
+
+    expect Net.write(socket, "KNOWN a\n") is :sent
+    wait(1s)
+    began = Clock.monotonic()
+    send_sigterm()
+    expect Clock.monotonic() - began <= 4s
+    expect not read_rest(socket).contains("OK")
+  })
+}
+
 // ## Starting
 
 // January's arrivals are first put at 900, and then revised to 950 and to 940.
