@@ -413,6 +413,38 @@ test "a client can pause in a long reply, and neither another client nor a shutd
   })
 }
 
+test "every kind of long reply waits an hour for its reader, and has no OK if it's then cut off" {
+  set_time_limit(120s)
+  request = each(
+    "START c 2020-01-01",
+    "BRANCH c a 1",
+    "NEXT a 0",
+    "READ a 1",
+    "KNOWN a",
+    "FORECASTS a 0",
+    "SCORE a",
+    "HORIZONS a",
+    "COMPARE a b",
+  )
+  var replies = List<Text>()
+  for pause in [1s, 59m, 61m] {
+    with_server(() => {
+      rows = wide_rows(1_000, "2009")
+      expect load("2010-01-01 wide", rows) == "OK loaded"
+      for run in ["a", "b"] {
+        _ = ask("START {run} 2009-01-01\nACK {run} 0\n{rows}\nEND\nNEXT {run} 0")
+      }
+
+      socket = send_unread(request)
+      wait(pause)
+      replies.push(read_rest(socket))
+    })
+  }
+
+  expect replies[0].contains("\nOK ") and replies[1] == replies[0]
+  expect replies[0].starts_with(replies[2]) and not replies[2].contains("OK")
+}
+
 // ## Starting
 
 // January's arrivals are first put at 900, and then revised to 950 and to 940.
