@@ -31,6 +31,7 @@
 16. Removing a run changes no release.
 17. If my connection breaks before a reply can be sent, one line of the log says that any later
     requests were dropped.
+18. A reply that's missing rows never ends in OK.
 
 ## Other rules
 - A run is scored only on what it has received, since a score gives away the figure that it's measured
@@ -84,3 +85,5 @@
   reply.
 - A connection that's reset between requests is also logged as having dropped any later ones, since
   the server can't tell whether the reset discarded some.
+- The server only sees a client's reading in steps of up to about 360 KB, so one that reads less than
+  that in an hour may count as not reading.

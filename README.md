@@ -174,6 +174,10 @@ it changes nothing and gets `ERR incomplete`, after the replies to those before 
 minute of silence and five minutes in all. Blank lines and spaces don't begin a request. One that's
 cut short by a shutdown gets no reply.
 
+You may be silent for an hour between requests, and go an hour without reading in the middle of a
+reply. Other clients don't wait for you, and a shutdown cuts you off within four seconds. A reply
+that's cut off never ends in OK, and READ gets a step's figures again.
+
 src/rejection.stet lists the codes of a refused request. If the store can't take a write, the code
 is `unsaved` when nothing changed and `unsure` when it may have. Those two, `unknown`, `long` and
 `incomplete` close the connection, and so does `full` when it's the connection that there's no room

@@ -1,16 +1,22 @@
 // Handles one connection: it reads each request, has it carried out, and reports any failure.
 import error
 import net
+import tasks
 import server/listener
 import ./commands
 import ./protocol
 import ./rejection { Early, Rejection }
 import ./replies
 
+// A client may take a long time to fit its model, between two steps or partway through a reply.
+const max_pause = 1h
+
 pub const options: listener.Options = listener.Options {
-  idle_timeout: 1h,  // A client may take a long time to fit its model between two steps.
+  idle_timeout: max_pause,
   read_timeout: 1m,
   request_read_timeout: 5m,
+  write_timeout: max_pause,
+  on_end_timeout: max_pause,
   shutdown_timeout: 4s,
   files_per_connection: 0,
   // This is enough for the largest release. Reading ahead takes more only while there's plenty.
@@ -26,20 +32,24 @@ pub fn handle_connection(edit connection: listener.Connection) {
     handle_request(edit connection) catch e {
       match e {
         // The client may be speaking another protocol, so its later lines mustn't run as commands.
-        Rejection(:unknown) => return commands.send(edit connection, replies.rejected(:unknown))
-        Rejection(:incomplete) =>
-          return commands.send(edit connection, replies.rejected(:incomplete))
+        Rejection(:unknown) => return send_last(edit connection, replies.rejected(:unknown))
+        Rejection(:incomplete) => return send_last(edit connection, replies.rejected(:incomplete))
         Rejection(reason) => commands.send(edit connection, replies.rejected(reason))
         Early { figure } => commands.send(edit connection, replies.early(figure))
         listener.EndReason(reason) => fail reason
         error.Error(failure) => {
           // Requests that were sent behind this one may rely on it, so they aren't run.
           Log.line("can't save a change: {failure}")
-          return commands.send(edit connection, replies.unsaved(failure))
+          return send_last(edit connection, replies.unsaved(failure))
         }
       }
     }
   }
+}
+
+fn send_last(edit connection: listener.Connection, line: Str) {
+  wait_for_reader(connection.socket)
+  commands.send(edit connection, line)
 }
 
 fn handle_request(edit connection: listener.Connection) {
@@ -73,12 +83,37 @@ fn read_rows(edit connection: listener.Connection, limit: Size) -> List<Text> {
 // The listener calls this whenever a connection ends, unless handle_connection returned normally.
 pub fn send_goodbye(socket: net.Conn, reason: listener.EndReason) {
   match reason {
-    :full => _ = Net.write(socket, replies.rejected(:full))
-    :too_long => _ = Net.write(socket, replies.rejected(:long))
+    :full => write_last(socket, replies.rejected(:full))
+    :too_long => write_last(socket, replies.rejected(:long))
     // Even between requests, a reset may have discarded some that the client had sent.
     :aborted => Log.line(
       "a connection broke before a reply could be sent, so any later requests were dropped"
     )
-    :draining | :idle | :stopped(_) | :closed => {}
+    :closed => wait_for_reader(socket)
+    :draining | :idle | :stopped(_) => {}
   }
+}
+
+fn write_last(socket: net.Conn, line: Str) {
+  wait_for_reader(socket)
+  _ = Net.write(socket, line)
+}
+
+// Waits until the client has taken the replies that were written, since the system keeps them for
+// only a few minutes once the connection is closed. Whatever the client sends meanwhile is
+// discarded.
+fn wait_for_reader(socket: net.Conn) {
+  tasks.limit_waits(max_pause, () => {
+    while Net.unacked_bytes(socket) > 0
+        and Net.peek(socket) is not :broken
+        and not listener.is_draining() {
+      if not discard_input(socket, 10ms) and tasks.sleep(40ms) is not :woke { return }
+    }
+  })
+}
+
+// Returns false if there was none within that time.
+fn discard_input(socket: net.Conn, patience: Duration) -> Bool {
+  var input = List<u8>()
+  tasks.limit_waits(patience, () => Net.read(socket, edit input, 4_096)) is :ok(_)
 }

@@ -11,15 +11,29 @@ pub fn check(condition: Bool, what: Str) {
   panic("a check failed")
 }
 
-// Returns the lines of the reply, of which the last begins with OK or ERR.
 pub fn ask(edit connection: listener.Connection, request: Str) -> List<Text> {
   connection.send("{request}\n")
+  read_reply(edit connection)
+}
+
+// Returns the lines of the reply, of which the last begins with OK or ERR.
+pub fn read_reply(edit connection: listener.Connection) -> List<Text> {
   var lines = List<Text>()
   loop {
     line = connection.read_line(1_000).utf8_lossy()
     lines.push(line)
     if line.starts_with("OK") or line.starts_with("ERR") { return lines }
   }
+}
+
+pub fn ask_anew(port: net.Port, request: Str) -> List<Text> {
+  socket = net.connect("127.0.0.1", port)
+  var connection = listener.wrap_outgoing(socket.id(), 2m)
+  ask(edit connection, request)
+}
+
+pub fn ones(count: Size, period: Str) -> List<Text> {
+  List.filled_by(count, series => "s{series} {period} 1")
 }
 
 // Rows for as many series, each with a name of the greatest length.
