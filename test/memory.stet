@@ -51,7 +51,55 @@ fn check_room_during_pause(port: net.Port) {
   check(ask(edit connection, "").size == 100_000, "reading the rest of the reply")
 }
 
+// The run `a` has a release of 10,000 figures, and 50,000 forecasts.
+fn take_long_run(port: net.Port) {
+  socket = net.connect("127.0.0.1", port)
+  var connection = listener.wrap_outgoing(socket.id(), 2m)
+  load(edit connection, "2009-12-31 wide", ones(10_000, "2009"))
+  dates = List.filled_by(450, day => days_after("2010-01-01", day))
+  for date in dates[..200] { load(edit connection, "{date} daily", ["fx {date} 1"]) }
+
+  _ = ask(edit connection, "START a 2009-12-31")
+  for step in 0..200 {
+    forecasts = dates[step..step + 250].map(date => "fx {date} 2\n").join("")
+    _ = ask(edit connection, "ACK a {step}\n{forecasts}END")
+    _ = ask(edit connection, "NEXT a {step}")
+  }
+}
+
+fn is_out_of_memory(line: Str) -> Bool {
+  line.starts_with("ERR memory ")
+    and line.contains("emoving runs")
+    and line.contains("may have been saved")
+}
+
+fn is_unsaved(line: Str) -> Bool {
+  line.starts_with("ERR unsaved ") and line.contains("emoving runs")
+}
+
+fn check_requests_when_full(port: net.Port) {
+  take_long_run(port)
+  fillers = fill_memory(port)
+  for (request, count) in [("KNOWN a", 10_200), ("READ a 0", 10_000), ("ERRORS a fx", 20_100)] {
+    reply = ask_anew(port, request)
+    ending = reply[reply.size - 1]
+    check(
+      is_out_of_memory(ending) or (reply.size == count + 1 and ending.starts_with("OK ")),
+      request,
+    )
+  }
+
+  refusal = ask_anew(port, "LOAD 2011-01-01 wide\n{ones(10_000, "2010").join("\n")}\nEND")[0]
+  check(is_unsaved(refusal) or is_out_of_memory(refusal), refusal)
+  check(ask_anew(port, "SCORE a")[2].ends_with("scored=20100 waiting=29900"), "SCORE")
+
+  remove_all(port, fillers)
+  errors = ask_anew(port, "ERRORS a fx")
+  check(errors[20_100..] == ["OK scored=20100 waiting=29900 superseded=0"], "ERRORS with room")
+}
+
 fn main() {
   port = settings.port("PORT") else panic("PORT isn't set")
   with_server(port, "pause", "64M", () => check_room_during_pause(port))
+  with_server(port, "requests", "128M", () => check_requests_when_full(port))
 }
