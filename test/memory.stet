@@ -1,8 +1,9 @@
 // Runs the built server with its memory full.
 import net
 import settings
+import tasks
 import server/listener
-import ./harness { ask, ask_anew, check, days_after, load, ones, with_server }
+import ./harness { ask, ask_anew, check, days_after, load, ones, rows, with_server }
 
 // Starts runs with 1,000 forecasts each until a write is refused, and returns their names.
 fn fill_memory(port: net.Port) -> List<Text> {
@@ -98,8 +99,72 @@ fn check_requests_when_full(port: net.Port) {
   check(errors[20_100..] == ["OK scored=20100 waiting=29900 superseded=0"], "ERRORS with room")
 }
 
+// Sends a request in two halves with a STATUS behind it, and is slow to read. Returns every line
+// that arrives before the server closes the connection.
+fn ask_slowly(port: net.Port, request: Str) -> List<Text> {
+  socket = net.connect("127.0.0.1", port)
+  text = "{request}\nSTATUS nobody\n"
+  for half in [text[..text.size / 2], text[text.size / 2..]] {
+    socket.add(half)
+    _ = tasks.sleep(200ms)
+  }
+
+  Net.shutdown(socket)
+  var received = List<u8>()
+  while socket.next() is some(bytes) { received.extend(bytes) }
+
+  received.utf8_lossy().lines().map(line => copy line)
+}
+
+// Each request gets its whole reply, or some whole rows of it and then a last line that says why
+// not.
+fn check_every_large_request(port: net.Port) {
+  // These fit a release at a time, so a reply runs out of memory with many rows still to be read.
+  for day in 0..30 {
+    date = days_after("2009-01-01", day)
+    _ = ask_anew(port, "LOAD {date} daily\n{ones(200, "{date}").join("\n")}\nEND")
+  }
+
+  take_long_run(port)
+  for run in ["b", "c"] {
+    for request in [
+      "START {run} 2008-01-01",
+      "ACK {run} 0\n{ones(1_000, "2009").join("\n")}\nEND",
+      "FINISH {run}",
+    ] {
+      _ = ask_anew(port, request)
+    }
+  }
+
+  reads = [
+    "KNOWN a", "READ b 1", "NEXT b 0", "FORECASTS b 0", "SCORE b", "HORIZONS a", "ERRORS a fx",
+    "COMPARE b c", "HISTORY a",
+  ]
+  var cases: List<(Text, List<Text>)> =
+    reads.map(request => (copy request, ask_anew(port, request)))
+  cases.push(("START d 2009-12-31", ask_anew(port, "READ a 0")))
+  cases.push(("BRANCH e a 0", ask_anew(port, "READ a 0")))
+  cases.push(("ACK a 200\n{rows(1_000, 2030, "1")}", ["OK forecasts=1000"]))
+  cases.push(("LOAD 2011-01-01 wide\n{rows(10_000, 2010, "1")}", ["OK loaded"]))
+
+  // This leaves room to save a run, though not to send its figures.
+  remove_all(port, fill_memory(port)[..5])
+  for (request, whole) in cases {
+    var reply = ask_slowly(port, request)
+    ending = reply.pop() else ""
+    if is_out_of_memory(ending) {
+      check(reply.size < whole.size and whole.starts_with(reply), "the rows before {ending}")
+    } else if is_unsaved(ending) {
+      check(reply.is_empty(), "the rows before {ending}")
+    } else {
+      check(reply == whole and ending.starts_with("ERR missing "), request.first_bytes(20))
+    }
+  }
+}
+
 fn main() {
   port = settings.port("PORT") else panic("PORT isn't set")
   with_server(port, "pause", "64M", () => check_room_during_pause(port))
   with_server(port, "requests", "128M", () => check_requests_when_full(port))
+  with_server(port, "every-request", "32M", () => check_every_large_request(port))
 }
