@@ -16,7 +16,6 @@ pub const options: listener.Options = listener.Options {
   read_timeout: 1m,
   request_read_timeout: 5m,
   write_timeout: max_pause,
-  on_end_timeout: max_pause,
   shutdown_timeout: 4s,
   files_per_connection: 0,
   // This is enough for the largest release. Reading ahead takes more only while there's plenty.
@@ -94,16 +93,17 @@ pub fn send_goodbye(socket: net.Conn, reason: listener.EndReason) {
   }
 }
 
+// The listener's deadline for a goodbye is a few seconds at most, so each part here sets its own.
 fn write_last(socket: net.Conn, line: Str) {
   wait_for_reader(socket)
-  _ = Net.write(socket, line)
+  _ = tasks.uncanceled(1s, () => Net.write(socket, line))
 }
 
 // Waits until the client has taken the replies that were written, since the system keeps them for
 // only a few minutes once the connection is closed. Whatever the client sends meanwhile is
 // discarded.
 fn wait_for_reader(socket: net.Conn) {
-  tasks.limit_waits(max_pause, () => {
+  tasks.uncanceled(max_pause, () => {
     while Net.unacked_bytes(socket) > 0
         and Net.peek(socket) is not :broken
         and not listener.is_draining() {
