@@ -32,6 +32,9 @@
 17. If my connection breaks before a reply can be sent, one line of the log says that any later
     requests were dropped.
 18. A reply that's missing rows never ends in OK.
+19. I'm never told that nothing changed when my write was saved.
+20. A request that fails for lack of memory gets `ERR unsaved` or `ERR memory`, unless README.md says
+    that the line can't be delivered. Other failures aren't called `memory`.
 
 ## Other rules
 - A run is scored only on what it has received, since a score gives away the figure that it's measured
@@ -87,3 +90,6 @@
   the server can't tell whether the reset discarded some.
 - The server only sees a client's reading in steps of up to about 360 KB, so one that reads less than
   that in an hour may count as not reading.
+- Once memory is over half full, a request that pauses as it arrives may get `ERR memory`. If every
+  connection is also taken, so may one that's ended to let another client in, which otherwise gets
+  `ERR full`. The listener doesn't tell the two apart.

@@ -150,8 +150,8 @@ reads `final` only if both have finished.
 - A line may have 256 bytes, a release 10,000 figures and an ACK 1,000 forecasts. There may be
   100,000 releases and 100,000 runs, and a branch may have steps from 1,000 others. It's all held in
   memory, at about 100 bytes for each figure or forecast, and for each run that a branch has steps
-  from. Once memory is three quarters full, writes that add data are refused, and a very long reply
-  may be cut off. ERRORS needs about 400 bytes for each row that it sends.
+  from. Once memory is three quarters full, writes that add data are refused, and a request may use
+  only about a 70th of it. ERRORS needs about 400 bytes for each row that it sends.
 
 A new release is refused whole if it has a figure for a period that begins after the release's date,
 so projections can't be loaded. The reply is `ERR early`, and names one such series and period. A
@@ -179,9 +179,18 @@ reply. Other clients don't wait for you, and a shutdown cuts you off within four
 that's cut off never ends in OK, and READ gets a step's figures again.
 
 src/rejection.stet lists the codes of a refused request. If the store can't take a write, the code
-is `unsaved` when nothing changed and `unsure` when it may have. Those two, `unknown`, `long` and
-`incomplete` close the connection, and so does `full` when it's the connection that there's no room
-for.
+is `unsaved` when nothing changed and `unsure` when it may have. Those two, `memory`, `unknown`, `long`
+and `incomplete` close the connection, and so does `full` when it's the connection that there's no
+room for.
+
+A request that fails for lack of memory gets `ERR memory`, on its own line after any rows that were
+already sent. **A write may still have been saved,** so ask for the run's STATUS, or load the release
+again. Removing runs frees room. The line can't be delivered in these cases, where the connection just
+ends, perhaps in the middle of a row:
+- Memory runs out just while the server is waiting for you to read, as it can if you send more requests
+  then.
+- So little is left that even sending the line fails.
+- You've left, you haven't read the earlier rows within an hour, or the server is shutting down.
 
 ## What's proved, and what's tested
 These rules are proved of the code that carries out a request. Reading the request and writing its

@@ -18,6 +18,7 @@ import ./scores
 import ./state { database, State }
 
 const max_read_ahead = 64 << 20
+const max_write_size = 16 << 10
 
 pub fn respond(edit connection: listener.Connection, request: Request) {
   // A change is only made for a request that asks for it, and with what that request says.
@@ -185,7 +186,14 @@ fn change<T: Copy + Owned>(
 // Sends text at once. A client may write a whole file of requests before it reads any reply, so
 // this goes on reading while it waits, or each side would wait for the other.
 pub fn send(edit connection: listener.Connection, text: Str) {
-  connection.send_while_reading(text, max_read_ahead)
+  // The listener would split a long text anywhere, and ERR memory could then follow half a row.
+  var rest = text.bytes
+  while not rest.is_empty() {
+    end = rest.first_items(max_write_size).find_last('\n')
+      else panic("a reply is made of short lines")
+    connection.send_while_reading(rest[..end + 1], max_read_ahead)
+    rest = rest[end + 1..]
+  }
 }
 
 fn send_report(

@@ -25,6 +25,7 @@ pub table Rejection | explanation: Str {
   finished          | "the run has finished forecasting"
   deep              | "a branch can have steps from at most 1,000 other runs"
   full              | "the server has no room for that"
+  memory            | "too little is left; removing runs frees room, and a write may have been saved"
 }
 
 // A release was rejected as `early` because of this figure, which the reply names.

@@ -20,7 +20,7 @@ pub fn early(figure: Figure) -> Text {
 
 pub fn unsaved(failure: error.Error) -> Text {
   if failure.had_no_effect() {
-    "ERR unsaved the server can't save that now, and nothing has changed\n"
+    "ERR unsaved the server can't save that now, and nothing has changed; removing runs frees room\n"
   } else {
     "ERR unsure that may or may not have been saved\n"
   }

@@ -1,6 +1,7 @@
 // Handles one connection: it reads each request, has it carried out, and reports any failure.
 import error
 import net
+import runtime
 import tasks
 import server/listener
 import ./commands
@@ -33,6 +34,7 @@ pub fn handle_connection(edit connection: listener.Connection) {
         // The client may be speaking another protocol, so its later lines mustn't run as commands.
         Rejection(:unknown) => return send_last(edit connection, replies.rejected(:unknown))
         Rejection(:incomplete) => return send_last(edit connection, replies.rejected(:incomplete))
+        Rejection(:memory) => return send_last(edit connection, replies.rejected(:memory))
         Rejection(reason) => commands.send(edit connection, replies.rejected(reason))
         Early { figure } => commands.send(edit connection, replies.early(figure))
         listener.EndReason(reason) => fail reason
@@ -63,10 +65,19 @@ fn handle_request(edit connection: listener.Connection) {
 // begun, it's rejected as incomplete.
 fn read_line(edit connection: listener.Connection, is_first: Bool) -> Text {
   connection.read_line(protocol.max_line_size).utf8_lossy() catch reason {
-    if reason is not :closed | :idle { fail reason }
+    if reason is not :closed | :idle | :full { fail reason }
     if is_first and connection.buffered().utf8_lossy().is_blank() { fail reason }
-    fail Rejection.incomplete
+    if reason is not :full { fail Rejection.incomplete }
+    if is_memory_short() { fail Rejection.memory }
+    fail reason
   }
+}
+
+// The listener ends a slow request as `full` for lack of either connections or memory. It doesn't
+// say which, but it can only be memory once that's over half full.
+fn is_memory_short() -> Bool {
+  limit = runtime.read(:memory_limit) else return false
+  runtime.read(:memory) is some(used) and used > limit / 2
 }
 
 fn read_rows(edit connection: listener.Connection, limit: Size) -> List<Text> {
@@ -81,13 +92,18 @@ fn read_rows(edit connection: listener.Connection, limit: Size) -> List<Text> {
 
 // The listener calls this whenever a connection ends, unless handle_connection returned normally.
 pub fn send_goodbye(socket: net.Conn, reason: listener.EndReason) {
+  // A client is told of a lack of memory just when that's what stopped its request.
+  claim (replies.rejected(:memory) called) == (reason is :stopped(:memory))
+
   match reason {
+    :stopped(:memory) => {
+      write_last(socket, replies.rejected(:memory))
+      close_gently(socket)
+    }
     :full => write_last(socket, replies.rejected(:full))
     :too_long => write_last(socket, replies.rejected(:long))
     // Even between requests, a reset may have discarded some that the client had sent.
-    :aborted => Log.line(
-      "a connection broke before a reply could be sent, so any later requests were dropped"
-    )
+    :aborted => log_dropped()
     :closed => wait_for_reader(socket)
     :draining | :idle | :stopped(_) => {}
   }
@@ -96,7 +112,20 @@ pub fn send_goodbye(socket: net.Conn, reason: listener.EndReason) {
 // The listener's deadline for a goodbye is a few seconds at most, so each part here sets its own.
 fn write_last(socket: net.Conn, line: Str) {
   wait_for_reader(socket)
-  _ = tasks.uncanceled(1s, () => Net.write(socket, line))
+  if tasks.uncanceled(1s, () => Net.write(socket, line)) is not :sent { log_dropped() }
+}
+
+fn log_dropped() {
+  Log.line("a connection broke before a reply could be sent, so any later requests were dropped")
+}
+
+// The listener resets a connection that was stopped, and a client that's still sending would see
+// only that.
+fn close_gently(socket: net.Conn) {
+  Net.shutdown(socket)
+  while not listener.is_draining() and discard_input(socket, options.close_wait) {}
+
+  Net.close(socket)
 }
 
 // Waits until the client has taken the replies that were written, since the system keeps them for

@@ -104,7 +104,7 @@ fn check_requests_when_full(port: net.Port) {
 fn ask_slowly(port: net.Port, request: Str) -> List<Text> {
   socket = net.connect("127.0.0.1", port)
   text = "{request}\nSTATUS nobody\n"
-  for half in [text[..text.size / 2], text[text.size / 2..]] {
+  for half in [text[..request.size / 2], text[request.size / 2..]] {
     socket.add(half)
     _ = tasks.sleep(200ms)
   }
