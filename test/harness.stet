@@ -50,6 +50,33 @@ pub fn load(edit connection: listener.Connection, title: Str, figures: [Text]) {
   check(ask(edit connection, "LOAD {title}\n{figures.join("\n")}\nEND") == ["OK loaded"], title)
 }
 
+// Starts runs with 1,000 forecasts each until a write is refused, and returns their names.
+pub fn fill_memory(port: net.Port) -> List<Text> {
+  socket = net.connect("127.0.0.1", port)
+  var connection = listener.wrap_outgoing(socket.id(), 2m), runs = List<Text>()
+  forecasts = ones(1_000, "2030").join("\n")
+  loop {
+    run = "filler-{runs.size}"
+    var reply = ask(edit connection, "START {run} 1990-01-01")
+    if reply[0].starts_with("OK ") {
+      reply = ask(edit connection, "ACK {run} 0\n{forecasts}\nEND")
+      runs.push(run)
+    }
+
+    if reply[0].starts_with("OK ") { continue }
+    check(reply[0].starts_with("ERR unsaved "), reply[0])
+    return runs
+  }
+}
+
+pub fn remove_all(port: net.Port, runs: [Text]) {
+  socket = net.connect("127.0.0.1", port)
+  var connection = listener.wrap_outgoing(socket.id(), 2m)
+  for run in runs {
+    check(ask(edit connection, "REMOVE {run}") == ["OK removed"], "REMOVE {run}")
+  }
+}
+
 pub fn best_time(edit connection: listener.Connection, request: Str, ending: Str) -> Duration {
   var best: Duration = forever
   for _ in 0..10 {

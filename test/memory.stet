@@ -3,33 +3,8 @@ import net
 import settings
 import tasks
 import server/listener
-import ./harness { ask, ask_anew, check, days_after, load, ones, rows, with_server }
-
-// Starts runs with 1,000 forecasts each until a write is refused, and returns their names.
-fn fill_memory(port: net.Port) -> List<Text> {
-  socket = net.connect("127.0.0.1", port)
-  var connection = listener.wrap_outgoing(socket.id(), 2m), runs = List<Text>()
-  forecasts = ones(1_000, "2030").join("\n")
-  loop {
-    run = "filler-{runs.size}"
-    var reply = ask(edit connection, "START {run} 1990-01-01")
-    if reply[0].starts_with("OK ") {
-      reply = ask(edit connection, "ACK {run} 0\n{forecasts}\nEND")
-      runs.push(run)
-    }
-
-    if reply[0].starts_with("OK ") { continue }
-    check(reply[0].starts_with("ERR unsaved "), reply[0])
-    return runs
-  }
-}
-
-fn remove_all(port: net.Port, runs: [Text]) {
-  socket = net.connect("127.0.0.1", port)
-  var connection = listener.wrap_outgoing(socket.id(), 2m)
-  for run in runs {
-    check(ask(edit connection, "REMOVE {run}") == ["OK removed"], "REMOVE {run}")
-  }
+import ./harness {
+  ask, ask_anew, check, days_after, fill_memory, load, ones, remove_all, rows, with_server,
 }
 
 // A client that has paused in a reply doesn't hold on to the room of runs that are removed
