@@ -51,12 +51,12 @@ pub fn load(edit connection: listener.Connection, title: Str, figures: [Text]) {
 }
 
 // Starts runs with 1,000 forecasts each until a write is refused, and returns their names.
-pub fn fill_memory(port: net.Port) -> List<Text> {
+pub fn fill_memory(port: net.Port, prefix: Str = "filler") -> List<Text> {
   socket = net.connect("127.0.0.1", port)
   var connection = listener.wrap_outgoing(socket.id(), 2m), runs = List<Text>()
   forecasts = ones(1_000, "2030").join("\n")
   loop {
-    run = "filler-{runs.size}"
+    run = "{prefix}-{runs.size}"
     var reply = ask(edit connection, "START {run} 1990-01-01")
     if reply[0].starts_with("OK ") {
       reply = ask(edit connection, "ACK {run} 0\n{forecasts}\nEND")
