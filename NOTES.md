@@ -35,6 +35,7 @@
 19. I'm never told that nothing changed when my write was saved.
 20. A request that fails for lack of memory gets `ERR unsaved` or `ERR memory`, unless README.md says
     that the line can't be delivered. Other failures aren't called `memory`.
+21. I can remove any run, even when memory is full.
 
 ## Other rules
 - A run is scored only on what it has received, since a score gives away the figure that it's measured

@@ -243,7 +243,8 @@ wrote all the data, starting from an empty folder. **If your data is from before
 converted as it's opened, and that conversion is only tested. Keeping your runs' steps and forecasts,
 even when another run is removed, depends on it.
 
-The proofs don't rule out a panic or a shortage of memory, either of which ends one connection.
+The proofs don't rule out a panic or a shortage of memory, either of which ends one connection. In
+the task that removes runs, either would end the server.
 
 These are only tested:
 - Parsing requests, and wording and sending replies, including the order of rows and which code a
@@ -283,6 +284,7 @@ checked not to edit or remove a stored release or figure.
 | figures | Names, periods and values. |
 | archive | The releases, and the unchanging views through which runs read them. Its lemmas are in proofs/archive. |
 | runs, lineage | Runs, their steps, how a branch shares its parent's, and which go with a removed run. |
+| removals | Removes runs in a task that a connection's limit on memory doesn't apply to. |
 | scores, accuracy | Match forecasts to figures, and measure the errors. |
 | horizons, forecasts | How far ahead each forecast was made, and which ones repeat another. |
 | assessments, comparisons | Score one run by horizon, and compare two. |

@@ -12,6 +12,7 @@ import ./comparisons
 import ./figures { Name }
 import ./protocol { Request }
 import ./rejection { Early, Rejection }
+import ./removals
 import ./replies
 import ./runs { Delivery, Runs }
 import ./scores
@@ -31,11 +32,13 @@ pub fn respond(edit connection: listener.Connection, request: Request) {
 
   claim before Runs.advance(_, run, step, _) { request == :next(run, step) }
   claim before Runs.finish(_, run, _) { request == :finish(run) }
-  claim before Runs.remove(_, run) { request == :remove(run) }
+  claim before removals.remove(run) { request == :remove(run) }
+  claim never uses Runs.remove
+  claim never uses removals.Jobs except [removals.remove, removals.sweep]
 
   // No reply is begun until the request's change has been made and saved.
   claim before send(_, _) { is_saved(request) }
-  claim before sweep() { is_saved(request) }
+  claim before removals.sweep() { is_saved(request) }
   claim if succeeds { is_saved(request) }
 
   // A reply has the figures of the run and step that were asked for. Another run may be far ahead.
@@ -126,8 +129,8 @@ pub fn respond(edit connection: listener.Connection, request: Request) {
       send(edit connection, reply)
     }
     :remove(run) => {
-      change(state => state.runs.remove(run))
-      sweep()
+      removals.remove(run)
+      removals.sweep()
       send(edit connection, replies.ok("removed"))
     }
     :read(run, step) => send_figures(edit connection, database.state().runs.news(run, step))
@@ -162,18 +165,8 @@ spec fn is_saved(request: Request) -> Bool {
     :acknowledge(_, _, _) => Runs.acknowledge returned _ and saved_state.Database.change returned _
     :next(_, _) => Runs.advance returned _ and saved_state.Database.change returned _
     :finish(_) => Runs.finish returned _ and saved_state.Database.change returned _
-    :remove(_) => Runs.remove returned _ and saved_state.Database.change returned _
+    :remove(_) => removals.remove returned _
     else => true
-  }
-}
-
-// Frees the room that removed runs still take, a batch at a time. They're gone even if this is cut
-// short, and then the next removal or the next start finishes the job.
-pub fn sweep() {
-  while database.state().runs.has_leftovers() {
-    change(state => state.runs.sweep()) catch failure {
-      return Log.line("can't free a removed run's room yet: {failure}")
-    }
   }
 }
 

@@ -7,8 +7,9 @@ import net
 import system
 import tasks
 import server/listener
+import server/mailbox
 import server/saved_state
-import ./commands
+import ./removals
 import ./state { database }
 import ./talk
 
@@ -17,7 +18,8 @@ data Options is cli.Cli {
   data: cli.File?,  // the folder that holds the releases and runs (data by default)
 }
 
-fn listen(port: net.Port) {
+fn serve(port: net.Port) {
+  removals.sweep()
   has_listened = listener.serve(
     "127.0.0.1",
     port,
@@ -35,8 +37,7 @@ fn main() {
   system.private_file_modes()  // so that this machine's other users can't read what it saves
   options = cli.read<Options>("replay")
   folder: Path = options.data?.path() else "data"
-  with saved_state.Store = database.open_in(folder) {
-    commands.sweep()
-    database.upkeep().run(() => listen(options.port))
+  with saved_state.Store = database.open_in(folder), removals.Jobs = mailbox.new() {
+    database.upkeep().run(() => tasks.cancel_when(() => serve(options.port), removals.serve))
   }
 }
