@@ -94,3 +94,5 @@
 - Once memory is over half full, a request that pauses as it arrives may get `ERR memory`. If every
   connection is also taken, so may one that's ended to let another client in, which otherwise gets
   `ERR full`. The listener doesn't tell the two apart.
+- The runs are checked at every start, and not just when they're converted, since an earlier version
+  may have converted them. If any is unsound, the server serves none.

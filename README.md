@@ -11,8 +11,10 @@ stet build
 tmp/main --port 7400 --data data
 ```
 It listens on 127.0.0.1 only, has no accounts, and keeps everything in the `--data` folder. SIGTERM
-stops it cleanly. Data from before REMOVE opens as it is, but an older build may then refuse it, so
-copy the folder first if you might go back.
+stops it cleanly. **Copy the folder only after a clean stop,** since any other copy may open without
+its last writes. Data from before REMOVE opens as it is, but an older build may then refuse it, so copy
+the folder first if you might go back. Each time it starts, the server checks that every run has all of
+its steps, and shares only its first ones. If not, it logs that the data is damaged and exits with 4.
 
 **A request is only sure to have been carried out once you've read its OK.** If a connection breaks
 before a reply can be sent, the server logs one line saying that `any later requests were dropped`.

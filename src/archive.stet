@@ -83,6 +83,8 @@ pub Archive is store.Tables
 
 pub fn Archive.new() -> Archive { Archive {} }
 
+pub fn Archive.size(self) -> Size { @releases.size() }
+
 // ## Terms for claims and rules
 
 pub spec fn Archive.has_release(self, stamp: Stamp) -> Bool { @releases.row(stamp) is not none }

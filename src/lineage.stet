@@ -56,3 +56,30 @@ pub fn Lineage.branch(self, parent: RunId, at: Size) -> Lineage {
   stretches.push(Stretch { owner: @owner(parent, at), last: at })
   Lineage { stretches }
 }
+
+// The steps that a run has from one owner. Only the run's own span can grow, and it may be empty.
+pub data Span {
+  owner: RunId,
+  first: Int,
+  last: Size,
+  previous: RunId?,  // Who stores the step before `first`, if there is one.
+  is_own: Bool,
+} where first >= 0
+
+// Returns who stores the step before one of this span's.
+pub fn Span.owner_before(self, step: Int) -> RunId? {
+  if step == @first { @previous } else { @owner }
+}
+
+// Returns where the steps of the run `id` are, when it has reached the step `current`.
+pub fn Lineage.spans(self, id: RunId, current: Size) -> List<Span> {
+  var spans = List<Span>(), first = 0, previous: RunId? = none
+  for Stretch { owner, last } in @stretches {
+    if last < first { continue }
+    spans.push(Span { owner, first, last, previous, is_own: false })
+    (first, previous) = (last + 1, owner)
+  }
+
+  spans.push(Span { owner: id, first, last: current, previous, is_own: true })
+  spans
+}

@@ -4,6 +4,7 @@
 // protocol.
 import cli
 import net
+import runtime
 import system
 import tasks
 import server/listener
@@ -18,7 +19,21 @@ data Options is cli.Cli {
   data: cli.File?,  // the folder that holds the releases and runs (data by default)
 }
 
+// The proofs about runs begin with sound data, which is only sure of what this version wrote
+// itself.
+fn check_runs() {
+  state = database.state()
+  spare_memory = (runtime.read(:memory_limit) else Int.max_value()) / 8
+  if state.runs.is_sound(state.archive, spare_memory) { return }
+
+  Log.line(
+    "the data is damaged: some run's steps are missing, out of order or mixed with another's"
+  )
+  tasks.quit(4)
+}
+
 fn serve(port: net.Port) {
+  check_runs()
   removals.sweep()
   has_listened = listener.serve(
     "127.0.0.1",

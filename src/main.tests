@@ -5,7 +5,10 @@ import runtime
 import sim
 import tasks
 import time
+import server/rules
 import server/scenarios { power_loss, send_sigterm, set_disk_fault, start, wait, write_bytes }
+import ./archive { Archive }
+import ./figures { Figure }
 import ./model { Action, Model, Row }
 
 with scenarios
@@ -1012,6 +1015,38 @@ test "runs and branches in older data are the same as new ones" {
   })
 
   with_data(branched_data, () => { expect describe(family) == replies })
+}
+
+// Saves a run that has had a release which isn't stored.
+fn save_unsound_run() {
+  date = time.Date { year: 2024, month: 1, day: 1 }
+  var other = Archive.new()
+  _ = other.load(date, "lost", [Figure { series: "cpi", period: "2023", value: 1 }])
+  with saved_state.Store = database.open_in("data") {
+    database.change(rules.no_caller(), (state, tx) => {
+      tx.skip_proof()
+      state.runs.start("a", date, other)
+    })
+
+    database.close()
+  }
+}
+
+test "the server refuses to start on runs that aren't sound" {
+  scenarios.run(
+    () => {
+      save_unsound_run()
+      main()
+    },
+    autostart: false,
+    settings: ["--port", "8090"],
+    () => {
+      since = scenarios.checkpoint()
+      start([])
+      expect since.exit_codes() == [4] and since.was_logged("the data is damaged")
+      expect not since.output().contains("listening")
+    },
+  )
 }
 
 // ## Removing

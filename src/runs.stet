@@ -1,9 +1,12 @@
 // Runs, and the steps that each has taken through the archive.
+part soundness
+
+import crc
 import time
 import server/store
 import ./archive { Archive, Stamp, View }
 import ./figures { Figure, Name }
-import ./lineage { Lineage, RunId }
+import ./lineage { Lineage, RunId, Span }
 import ./rejection { Rejection }
 
 const max_runs = 100_000

@@ -60,6 +60,9 @@ test "the steps that are stored are just those that some run has, in any order o
       }
     }
 
+    // The server may be killed, and have to open this, at any point.
+    expect runs.is_sound(releases, memory: 5_000)
+
     // Other changes may come between the batches.
     if rng.below(4) > 0 { continue }
     while runs.has_leftovers() { runs.sweep(limit: 2) }
@@ -70,4 +73,68 @@ test "the steps that are stored are just those that some run has, in any order o
 
     expect Set.of(runs.steps.all().keys()) == Set.of(needed)
   }
+}
+
+// "a" has three steps of its own. "b" has two of those and one of its own, and "c" is no relative.
+fn small_family(releases: Archive) -> Runs {
+  forecast = Figure { series: "gdp", period: "2030", value: 1 }
+  var runs = Runs.new()
+  for name in ["a", "c"] {
+    runs.start(name, time.Date { year: 2023, month: 1, day: 1 }, releases)
+  }
+
+  for (name, number) in [("a", 0), ("a", 1), ("b", 1)] {
+    if name == "b" { runs.branch("b", "a", 1) }
+    runs.acknowledge(name, number, [forecast], releases)
+    runs.advance(name, number, releases)
+  }
+
+  runs
+}
+
+type Damage =
+  | lost_step
+  | lost_inherited_step
+  | earlier_view
+  | unloaded_release
+  | future_serial
+  | joins_late
+  | ahead_of_owner
+  | needed_leftover
+  | inherited_leftover
+
+test "runs that could lose a step aren't sound, however many groups they're checked in" {
+  var releases = Archive.new()
+  for name in ["first", "second"] {
+    figure = Figure { series: "cpi", period: "2023", value: 1 }
+    _ = releases.load(time.Date { year: 2024, month: 1, day: 1 }, name, [figure])
+  }
+
+  memory = each(1_000, 1 << 20)
+  var runs = small_family(releases)
+  expect runs.is_sound(releases, memory)
+
+  (a, b, c) = (runs.run("a"), runs.run("b"), runs.run("c"))
+  match each(Damage.all) {
+    :lost_step => runs.steps.remove(b.key("b", 2))
+    :lost_inherited_step => {
+      runs.remove("a")
+      runs.steps.remove(b.key("b", 0))
+    }
+    :earlier_view => runs.steps.put(b.key("b", 2), runs.step("a", 0))
+    :unloaded_release => releases = Archive.new()
+    :future_serial => runs.last_serial -= 1
+    :joins_late => {
+      lineage = Lineage.new().branch(c.id("c"), 0).branch(a.id("a"), 1)
+      runs.runs.put("b", Run { ..b, lineage })
+    }
+    :ahead_of_owner => runs.runs.put("a", Run { ..a, step: 0 })
+    :needed_leftover => runs.leftovers.put(a.id("a"), Leftover { run: a, next: 3 })
+    :inherited_leftover => {
+      runs.remove("a")
+      runs.leftovers.put(a.id("a"), Leftover { run: a, next: 1 })
+    }
+  }
+
+  expect not runs.is_sound(releases, memory)
 }

@@ -1,0 +1,105 @@
+// Checks stored runs, which may have been converted from an older layout.
+//
+// Comparing each run with every other would take too long. So this finds the longest span that any
+// run has from each owner, reads its steps once, and checks that every other span is a beginning of
+// it.
+part of runs
+
+const bytes_per_owner = 512
+
+// One of `count` groups of owners, which are checked one after another.
+data Group { number: Size, count: Size } where count > 0
+
+fn Group.has(self, owner: RunId) -> Bool { group_of(owner, @count) == @number }
+
+fn group_of(owner: RunId, count: Size) -> Size {
+  require count > 0
+
+  (Int(crc.crc32(0, owner.name)) + owner.serial) % count
+}
+
+// Whether the runs are as every change is proved to keep them. This takes about `memory` bytes at
+// most.
+pub fn Runs.is_sound(self, archive: Archive, memory: Int) -> Bool {
+  require memory > 0
+
+  count = 1 + (@runs.size() + @steps.size()) * bytes_per_owner / memory
+  for number in 0..count {
+    if not @is_group_sound(Group { number, count }, archive) { return false }
+  }
+
+  true
+}
+
+fn Runs.is_group_sound(self, group: Group, archive: Archive) -> Bool {
+  longest = @longest_spans(group)
+  @runs_agree(group, longest)
+    and @leftovers_are_apart(longest)
+    and longest.all((_, span) => @has_steps(span, archive))
+}
+
+fn Run.spans(self, name: Name) -> List<Span> { @lineage.spans(@id(name), @step) }
+
+// A run's own span is taken in place of any other, since nobody can have more of its steps.
+fn Runs.longest_spans(self, group: Group) -> Map<RunId, Span> {
+  var longest = Map<RunId, Span>()
+  for row in @runs.all() {
+    for span in row.value().spans(row.key()) {
+      if not group.has(span.owner) { continue }
+      edit best = longest.get_or_insert(span.owner, span)
+      if span.is_own or (not best.is_own and span.last > best.last) { best = span }
+    }
+  }
+
+  longest
+}
+
+fn Runs.runs_agree(self, group: Group, longest: Map<RunId, Span>) -> Bool {
+  for row in @runs.all() {
+    if not row.value()
+        .spans(row.key())
+        .all(span => not group.has(span.owner) or @agrees(span, longest)) {
+      return false
+    }
+  }
+
+  true
+}
+
+fn Runs.agrees(self, span: Span, longest: Map<RunId, Span>) -> Bool {
+  best = longest.get(span.owner) else return false
+  span.owner.serial <= @last_serial
+    and (span.owner, span.first, span.previous) == (best.owner, best.first, best.previous)
+    and if span.is_own { best.is_own and span.last == best.last } else { span.last <= best.last }
+}
+
+fn Runs.leftovers_are_apart(self, longest: Map<RunId, Span>) -> Bool {
+  for row in @leftovers.all() {
+    Leftover { run, next } = row.value()
+    if not run.spans(row.key().name).all(span => @can_delete(span, next, longest)) { return false }
+  }
+
+  true
+}
+
+// Whether no run has, or will have, any of this span's steps from `next` on.
+fn Runs.can_delete(self, span: Span, next: Size, longest: Map<RunId, Span>) -> Bool {
+  if span.owner.serial > @last_serial { return false }
+  best = longest.get(span.owner) else return true
+  (not span.is_own and span.last < next) or (not best.is_own and best.last < next)
+}
+
+// Whether each of a span's steps is stored, and goes on from the one before it.
+fn Runs.has_steps(self, span: Span, archive: Archive) -> Bool {
+  every number in span.first..=span.last { @follows_on(span, number, archive) }
+}
+
+fn Runs.follows_on(self, span: Span, number: Size, archive: Archive) -> Bool {
+  view = @steps.get((span.owner, number))?.view else return false
+  if view.loaded > archive.size() { return false }
+  if number == 0 { return true }
+
+  owner = span.owner_before(number) else return false
+  before = @steps.get((owner, number - 1))?.view else return false
+  before.through <= view.through and before.loaded <= view.loaded
+}
