@@ -239,11 +239,15 @@ reply are only tested.
   horizon. It's scored just when a release that both runs have taken in has its figure, and both sides'
   errors and `closer` go by the first and the latest of those. Finding the pairs is only tested: that
   none is missed, that they're the last ones, and that just the shared ACKs are left out.
+- **Stored runs.** The server serves or changes nothing until the stored runs have passed its check,
+  and runs that pass have all that these proofs need of them. So a run keeps its steps and forecasts
+  even if it was converted from older data. That the conversion leaves their values alone, and that
+  sound data passes, are only tested.
 
-The proofs assume that the store's library works as it says, and that this version of the server
-wrote all the data, starting from an empty folder. **If your data is from before REMOVE,** it's
-converted as it's opened, and that conversion is only tested. Keeping your runs' steps and forecasts,
-even when another run is removed, depends on it.
+The proofs assume that the store's library works as it says, and that a REMOVE and its outcome are
+passed faithfully to and from the task that removes runs. They also assume that some version of this
+server wrote the releases, which are neither converted nor checked. Where the server jumps over a
+period's revisions, it checks on every jump that no other period was passed.
 
 The proofs don't rule out a panic or a shortage of memory, either of which ends one connection. In
 the task that removes runs, either would end the server.

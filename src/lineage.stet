@@ -71,10 +71,41 @@ pub fn Span.owner_before(self, step: Int) -> RunId? {
   if step == @first { @previous } else { @owner }
 }
 
+// Whether a span says who stores a step of the run `id`, and the step before it.
+pub spec fn Lineage.is_described(self, id: RunId, step: Size, span: Span) -> Bool {
+  span.owner == @owner(id, step)
+    and span.first <= step
+    and (span.is_own or step <= span.last)
+    and (step == 0 or span.owner_before(step) == some(@owner(id, step - 1)))
+}
+
 // Returns where the steps of the run `id` are, when it has reached the step `current`.
 pub fn Lineage.spans(self, id: RunId, current: Size) -> List<Span> {
+  claim every step: Size {
+    any span in result { @is_described(id, step, span) }
+  }
+
+  claim every span in result {
+    not span.is_own or (span.owner == id and span.last == current)
+  }
+
+  claim if @ends_by(current) {
+    every span in result { span.last <= current }
+  }
+
   var spans = List<Span>(), first = 0, previous: RunId? = none
-  for Stretch { owner, last } in @stretches {
+  for done, Stretch { owner, last } in @stretches {
+    invariant every stretch in @stretches[..done] { stretch.last < first }
+    invariant every step: Size {
+      if step + 1 == first { previous == some(@owner(id, step)) }
+    }
+
+    invariant every step: Size {
+      if step < first {
+        any span in spans { @is_described(id, step, span) }
+      }
+    }
+
     if last < first { continue }
     spans.push(Span { owner, first, last, previous, is_own: false })
     (first, previous) = (last + 1, owner)

@@ -11,6 +11,7 @@ import server/listener
 import server/mailbox
 import server/saved_state
 import ./removals
+import ./runs { Runs }
 import ./state { database }
 import ./talk
 
@@ -33,6 +34,10 @@ fn check_runs() {
 }
 
 fn serve(port: net.Port) {
+  // Nothing is changed or served until the stored runs have been found sound.
+  claim before removals.sweep() { Runs.is_sound returned true }
+  claim before listener.serve(_, _, _, _, _, _, _) { Runs.is_sound returned true }
+
   check_runs()
   removals.sweep()
   has_listened = listener.serve(

@@ -1,5 +1,5 @@
 // Runs, and the steps that each has taken through the archive.
-part soundness
+part soundness, proofs/soundness
 
 import crc
 import time
@@ -141,10 +141,13 @@ spec fn Run.has_serials_within(self, name: Name, last: Size) -> Bool {
 spec fn Runs.has_no_future_serial(self) -> Bool {
   (every name: Name {
     if @runs.row(name) is some(run) { run.has_serials_within(name, @last_serial) }
-  })
-    and every id: RunId {
-      if @leftovers.row(id) is some(left) { left.run.has_serials_within(id.name, @last_serial) }
-    }
+  }) and @has_no_future_leftover()
+}
+
+spec fn Runs.has_no_future_leftover(self) -> Bool {
+  every id: RunId {
+    if @leftovers.row(id) is some(left) { left.run.has_serials_within(id.name, @last_serial) }
+  }
 }
 
 // Whether two runs have one key for a step only if both have received it, and share all before it.

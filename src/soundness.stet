@@ -15,6 +15,8 @@ fn Group.has(self, owner: RunId) -> Bool { group_of(owner, @count) == @number }
 fn group_of(owner: RunId, count: Size) -> Size {
   require count > 0
 
+  claim result < count
+
   (Int(crc.crc32(0, owner.name)) + owner.serial) % count
 }
 
@@ -23,22 +25,43 @@ fn group_of(owner: RunId, count: Size) -> Size {
 pub fn Runs.is_sound(self, archive: Archive, memory: Int) -> Bool {
   require memory > 0
 
-  count = 1 + (@runs.size() + @steps.size()) * bytes_per_owner / memory
+  claim if result { @is_forest() and @is_valid() and @fits(archive) }
+
+  count: Size = 1 + (@runs.size() + @steps.size()) * bytes_per_owner / memory
   for number in 0..count {
+    invariant number == 0 or @has_no_future_leftover()
+    invariant every owner: RunId {
+      if group_of(owner, count) < number { @is_sound_for(owner, archive) }
+    }
+
     if not @is_group_sound(Group { number, count }, archive) { return false }
   }
 
+  proof owners_are_enough(self, archive)
   true
 }
 
 fn Runs.is_group_sound(self, group: Group, archive: Archive) -> Bool {
+  claim if result { @has_no_future_leftover() }
+  claim if result {
+    every owner: RunId {
+      if group.has(owner) { @is_sound_for(owner, archive) }
+    }
+  }
+
   longest = @longest_spans(group)
   @runs_agree(group, longest)
     and @leftovers_are_apart(longest)
     and longest.all((_, span) => @has_steps(span, archive))
 }
 
-fn Run.spans(self, name: Name) -> List<Span> { @lineage.spans(@id(name), @step) }
+fn Run.spans(self, name: Name) -> List<Span> {
+  claim every number: Size {
+    any span in result { @has_span(name, number, span) }
+  }
+
+  @lineage.spans(@id(name), @step)
+}
 
 // A run's own span is taken in place of any other, since nobody can have more of its steps.
 fn Runs.longest_spans(self, group: Group) -> Map<RunId, Span> {
@@ -55,7 +78,15 @@ fn Runs.longest_spans(self, group: Group) -> Map<RunId, Span> {
 }
 
 fn Runs.runs_agree(self, group: Group, longest: Map<RunId, Span>) -> Bool {
+  claim if result {
+    every name: Name { @run_agrees(name, group, longest) }
+  }
+
   for row in @runs.all() {
+    invariant every name: Name {
+      _rest.rows_left().get(name) is not none or @run_agrees(name, group, longest)
+    }
+
     if not row.value()
         .spans(row.key())
         .all(span => not group.has(span.owner) or @agrees(span, longest)) {
@@ -74,7 +105,15 @@ fn Runs.agrees(self, span: Span, longest: Map<RunId, Span>) -> Bool {
 }
 
 fn Runs.leftovers_are_apart(self, longest: Map<RunId, Span>) -> Bool {
+  claim if result {
+    every id: RunId { @leftover_is_apart(id, longest) }
+  }
+
   for row in @leftovers.all() {
+    invariant every id: RunId {
+      _rest.rows_left().get(id) is not none or @leftover_is_apart(id, longest)
+    }
+
     Leftover { run, next } = row.value()
     if not run.spans(row.key().name).all(span => @can_delete(span, next, longest)) { return false }
   }
@@ -91,10 +130,22 @@ fn Runs.can_delete(self, span: Span, next: Size, longest: Map<RunId, Span>) -> B
 
 // Whether each of a span's steps is stored, and goes on from the one before it.
 fn Runs.has_steps(self, span: Span, archive: Archive) -> Bool {
+  claim if result {
+    every number: Size {
+      if span.first <= number <= span.last {
+        @goes_on(span.owner, number, span.owner_before(number), archive)
+      }
+    }
+  }
+
   every number in span.first..=span.last { @follows_on(span, number, archive) }
 }
 
 fn Runs.follows_on(self, span: Span, number: Size, archive: Archive) -> Bool {
+  claim if result {
+    @goes_on(span.owner, number, span.owner_before(number), archive)
+  }
+
   view = @steps.get((span.owner, number))?.view else return false
   if view.loaded > archive.size() { return false }
   if number == 0 { return true }
