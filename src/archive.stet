@@ -521,41 +521,56 @@ fn Archive.is_revised(self, view: View, figure: Figure, stamp: Stamp) -> Bool {
 
 // ## Reading releases that have mostly been revised
 
-// Returns what `standing_figures` would for some of these releases, without reading all that they
-// gave. It has only those of which little still stands, so it's small, and the others are quick to
-// read for what they send.
-pub fn Archive.remnants(self, view: View, stamps: [Stamp]) -> Map<Stamp, List<Vintage>> {
+// What stands of each release of which little does. It's small, since it has no entry for a release
+// that's been wholly revised, and only names the large ones, which are quick to read for what they
+// send.
+pub type Remnants { small: Map<Stamp, List<Vintage>> = Map(), large: Set<Stamp> = Set() }
+
+// Returns what `standing_figures` would, or none if the release has to be read.
+pub fn Remnants.get(self, stamp: Stamp) -> List<Vintage>? {
+  if @large.has(stamp) { return none }
+  if @small.get(stamp) is some(vintages) { vintages } else { List<Vintage>() }
+}
+
+// Finds the remnants in a view, unless it would be as quick to read all of these releases.
+pub fn Archive.remnants(self, view: View, stamps: [Stamp]) -> Remnants? {
   claim every stamp: Stamp {
-    if result.get(stamp) is some(vintages) {
+    if result is some(found) and found.get(stamp) is some(vintages) {
       @were_published(view.date(), vintages) and @are_standing(view, stamp, vintages)
     }
   }
 
   given = stamps.sum(stamp => @figure_count(stamp))
-  if @has_more_periods_than(given / min_figures_per_period) { return Map() }
+  if @has_more_periods_than(given / min_figures_per_period) { return none }
 
-  var found = Map.of(stamps, stamp => (stamp, List<Vintage>()))
+  var small = Map<Stamp, List<Vintage>>(), large = Set<Stamp>()
   var last: (Name, Period)? = none
   loop {
-    invariant every stamp, vintages in found {
+    invariant every stamp, vintages in small {
       every vintage in vintages {
         vintage.published.day_number() == stamp.day and @is_standing(view, stamp, vintage.figure)
       }
     }
 
-    invariant every stamp, vintages in found {
+    invariant every stamp: Stamp {
       every figure: Figure {
-        if @is_standing(view, stamp, figure) and not is_after(figure.series, figure.period, last) {
-          any vintage in vintages { vintage.figure == figure }
+        if @is_standing(view, stamp, figure)
+            and not is_after(figure.series, figure.period, last)
+            and not large.has(stamp) {
+          small.get(stamp) is some(vintages)
+            and any vintage in vintages { vintage.figure == figure }
         }
       }
     }
 
-    (series, period) = @period_after(last) else return found
-    if @latest(view, series, period) is some((stamp, value))
-        and edit found.get(stamp) is some(vintages) {
+    (series, period) = @period_after(last) else return Remnants { small, large }
+    if @latest(view, series, period) is some((stamp, value)) and not large.has(stamp) {
+      edit vintages = small.get_or_insert(stamp, [])
       vintages.push(Vintage { figure: Figure { series, period, value }, published: stamp.date() })
-      if vintages.size * remnant_share > @figure_count(stamp) { _ = found.swap_remove(stamp) }
+      if vintages.size * remnant_share > @figure_count(stamp) {
+        _ = small.swap_remove(stamp)
+        large.add(stamp)
+      }
     }
 
     last = (series, period)
@@ -571,7 +586,7 @@ fn Archive.has_more_periods_than(self, limit: Int) -> Bool {
   var last: (Name, Period)? = none
   while count <= limit {
     (series, period, _) = rows.next()?.key() else return false
-    if last is some((same, again)) and same == series and again == period {
+    if last is some(counted) and counted.0 == series and counted.1 == period {
       rows = @figures.all().after((series, period))
     } else {
       last = (series, period)

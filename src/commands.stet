@@ -6,7 +6,7 @@ import tasks
 import server/listener
 import server/rules
 import server/saved_state
-import ./archive { Archive, Stamp, Vintage }
+import ./archive { Archive, Remnants, Stamp }
 import ./assessments
 import ./comparisons
 import ./figures { Name }
@@ -228,8 +228,8 @@ fn send_figures(edit connection: listener.Connection, delivery: Delivery) {
   stamps = database.state().archive.releases_in(step.view, since)
 
   // Most steps have too few releases to have remnants, so they needn't wait for another thread.
-  remnants: Map<Stamp, List<Vintage>> = if stamps.size < archive.min_figures_per_period {
-    Map()
+  remnants: Remnants? = if stamps.size < archive.min_figures_per_period {
+    none
   } else {
     compute(state => state.archive.remnants(step.view, stamps))
   }
@@ -237,7 +237,7 @@ fn send_figures(edit connection: listener.Connection, delivery: Delivery) {
   for done, stamp in stamps {
     invariant every each in stamps[..done] { was_read(each) }
 
-    vintages = remnants.get(stamp) else database.state().archive.standing_figures(step.view, stamp)
+    vintages = remnants?.get(stamp) else database.state().archive.standing_figures(step.view, stamp)
     send(edit connection, replies.vintage_rows(vintages))
     if not tasks.yield_now() { fail listener.EndReason.aborted }
   }
@@ -248,5 +248,5 @@ fn send_figures(edit connection: listener.Connection, delivery: Delivery) {
 // Whether a release's standing figures have been looked up, in either way.
 spec fn was_read(release: Stamp) -> Bool {
   Archive.standing_figures(stamp: release) returned _
-    or any Archive.remnants(_, _, _) returned found { found.has(release) }
+    or any Archive.remnants(_, _, _) returned found { found?.get(release) is not none }
 }
