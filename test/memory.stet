@@ -137,9 +137,26 @@ fn check_every_large_request(port: net.Port) {
   }
 }
 
+// Under 32 MB, the server has room for two connections.
+fn check_too_many_clients(port: net.Port) {
+  sockets = List.filled_by(2, _ => net.connect("127.0.0.1", port))
+  for socket in sockets {
+    var connection = listener.wrap_outgoing(socket.id(), 2m)
+    check(ask(edit connection, "STATUS b")[0].starts_with("OK "), "STATUS")
+  }
+
+  check(
+    ask_anew(port, "STATUS b")[0].starts_with("ERR full "),
+    "a third client isn't told of memory",
+  )
+}
+
 fn main() {
   port = settings.port("PORT") else panic("PORT isn't set")
   with_server(port, "pause", "64M", () => check_room_during_pause(port))
   with_server(port, "requests", "128M", () => check_requests_when_full(port))
-  with_server(port, "every-request", "32M", () => check_every_large_request(port))
+  with_server(port, "every-request", "32M", () => {
+    check_every_large_request(port)
+    check_too_many_clients(port)
+  })
 }
