@@ -1,9 +1,7 @@
 # Notes
 
 ## Open questions
-- The ticket for REMOVE doesn't mention branches. A run that has some can be removed, and by rule 4
-  they stay exactly as they were. So they still show `parent=a:1` once `a` has gone, or has become the
-  name of an unrelated run. Should STATUS and RUNS mark a parent that has been removed?
+None.
 
 ## Rules that must always hold
 1. My run never receives a figure that was published after its current date, not even in a score.
@@ -80,6 +78,8 @@
   longer. It still counts among the 1,000 runs that such a branch may have steps from.
 - If a crash or a failing disk interrupts a REMOVE once the run is gone, the rest of its room is freed
   by the next REMOVE or the next start.
+- `parent=` gives the name that the parent had at the branching. It isn't marked if that run has been
+  removed, or if the name is now another run's.
 - COMPARE still leaves out an ACK that two branches have from a removed run.
 - A reply is about the run that had the name when the request was carried out, and is sent whole even
   if that run is removed meanwhile. A client that goes on using the name isn't told that it's now

@@ -154,6 +154,9 @@ reads `final` only if both have finished.
   memory, at about 100 bytes for each figure or forecast, and for each run that a branch has steps
   from. Once memory is three quarters full, writes that add data are refused, and a request may use
   only about a 70th of it. ERRORS needs about 400 bytes for each row that it sends.
+- Sending a step takes a few microseconds for each figure in its releases, or for each series and
+  period in the whole archive, whichever is less. So releases that repeat the whole history don't
+  slow it.
 
 A new release is refused whole if it has a figure for a period that begins after the release's date,
 so projections can't be loaded. The reply is `ERR early`, and names one such series and period. A
@@ -167,9 +170,10 @@ can't be withdrawn, so check the dates before you load.
 
 **Anyone who can connect can remove any run, and there's no undo.** A removed run gets `ERR missing`,
 is no longer listed or counted, and leaves its name and its room free. REMOVE works even when memory
-is full. The run's branches stay exactly as they were: they keep the steps and forecasts that they had
-from it, whose room is freed when the last of them goes. They also keep its name in `parent=`, though
-a new run of that name isn't their parent.
+is full, unless you've since lowered the limit to barely more than the data takes. The run's branches
+stay exactly as they were: they keep the steps and forecasts that they had from it, whose room is
+freed when the last of them goes. They also keep its name in `parent=`, though a new run of that name
+isn't their parent.
 
 If a request has begun, and you close your sending side or a time limit passes before it's complete,
 it changes nothing and gets `ERR incomplete`, after the replies to those before it. The limits are a
@@ -262,7 +266,8 @@ These are only tested:
 - That older data with branches in it opens unchanged, and that its runs can be removed in any order.
 - That a run under a used name gets word for word the replies that it would under a fresh one.
 - That removals leave just the steps that some run has. On the built server, fifty trials of 50,000
-  forecasts fit in 32 MB if each is removed, and a long run can be removed once memory is full.
+  forecasts fit in 32 MB if each is removed, and long, deep and large runs can be removed once memory
+  is full.
 - That swapping the runs in a comparison only swaps the numbers.
 - The division and square root in `rmse`.
 - That the same release is accepted again, and that a run with steps from 1,000 others can be branched.
@@ -271,8 +276,12 @@ These are only tested:
 - That a run's replies and refusals are word for word the same whatever is published after its date.
   A client can still learn of later releases through another run, or by trying to load one.
 - That a request that's cut short at any byte changes nothing, and gets `incomplete`.
-- Races between clients, the time limits, and sending a long file before reading any reply.
-- The largest requests, and reading and scoring a run once memory is full, on the built server.
+- Races between clients, the time limits, pausing in a reply, and sending a long file before reading
+  any reply.
+- That dropped requests are logged, and that `load_releases` fails on a release that isn't confirmed.
+- The largest requests, and that each gets its reply, `unsaved` or `memory` once memory is full, on the
+  built server.
+- That START, BRANCH, KNOWN and READ each take under a second on 600 vintages of 9,600 figures.
 - That pending forecasts don't slow HISTORY and SCORE on a run of 20,000 steps, and that HORIZONS,
   ERRORS and COMPARE each take under a second on runs of 50,000 forecasts.
 
@@ -282,6 +291,14 @@ kind of period, and dates from year 0 to 9999.
 The forms of names, periods and values are checked at run time, as they're read. Every write is also
 checked not to edit or remove a stored release or figure.
 
+The scripts in slow/ take minutes each, so `stet test --scripts` leaves them out. After `stet build`,
+run one in an empty folder:
+```sh
+stet build slow/vintages.stet --dev -o tmp/slow
+project=$PWD
+(cd "$(mktemp -d)" && PROGRAM="$project/tmp/main" PORT=7401 "$project/tmp/slow")
+```
+
 ## The code
 | In src/ | Job |
 |-|-|
@@ -290,7 +307,8 @@ checked not to edit or remove a stored release or figure.
 | figures | Names, periods and values. |
 | archive | The releases, and the unchanging views through which runs read them. Its lemmas are in proofs/archive. |
 | runs, lineage | Runs, their steps, how a branch shares its parent's, and which go with a removed run. |
-| removals | Removes runs in a task that a connection's limit on memory doesn't apply to. |
+| soundness | Check the stored runs at each start. It's part of runs, and its lemmas are in proofs/soundness. |
+| removals | Remove runs in a task that a connection's limit on memory doesn't apply to. |
 | scores, accuracy | Match forecasts to figures, and measure the errors. |
 | horizons, forecasts | How far ahead each forecast was made, and which ones repeat another. |
 | assessments, comparisons | Score one run by horizon, and compare two. |
