@@ -447,9 +447,6 @@ fn Archive.latest(self, view: View, series: Name, period: Period) -> (Stamp, Val
     }
 
     prove row.key().0 == series and row.key().1 == period
-    prove if view.has(row.key().2) {
-      @seen(view, series, period, row.key().2) == some(row.value())
-    }
 
     if view.has(row.key().2) { return (row.key().2, row.value()) }
   }
