@@ -154,9 +154,9 @@ reads `final` only if both have finished.
   memory, at about 100 bytes for each figure or forecast, and for each run that a branch has steps
   from. Once memory is three quarters full, writes that add data are refused, and a request may use
   only about a 70th of it. ERRORS needs about 400 bytes for each row that it sends.
-- Sending a step takes a few microseconds for each figure in its releases, or for each series and
-  period in the whole archive, whichever is less. So releases that repeat the whole history don't
-  slow it.
+- Sending a step takes a few microseconds for each figure in its releases. If those have over four
+  figures for each series and period in the whole archive, as when each repeats the whole history, it
+  takes about that for each series and period instead.
 
 A new release is refused whole if it has a figure for a period that begins after the release's date,
 so projections can't be loaded. The reply is `ERR early`, and names one such series and period. A
