@@ -6,6 +6,7 @@ import tasks
 import server/mailbox
 import server/rules
 import server/saved_state
+import ./archive { Archive }
 import ./figures { Name }
 import ./rejection { Rejection }
 import ./runs { Runs }
@@ -56,6 +57,10 @@ fn carry_out(job: Job) -> Outcome {
   claim if result is :saved and job is :remove(_) {
     Runs.remove returned _ and saved_state.Database.change returned _
   }
+
+  // It makes no other kind of change.
+  claim not (Archive.load called or Runs.start called or Runs.branch called)
+  claim not (Runs.acknowledge called or Runs.advance called or Runs.finish called)
 
   save(job) catch e {
     return match e {
