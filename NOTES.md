@@ -4,40 +4,38 @@
 None.
 
 ## Rules that must always hold
-1. My run never receives a figure that was published after its current date, not even in a score.
+1. My run never receives a figure that was published after its current date. A score or any other
+   report uses a figure only if every run named in the request has taken in its release.
 2. My run gets no release until I've acknowledged the last one with a forecast.
 3. Once the next release is delivered, my forecast can't be changed within that run.
 4. A branch has exactly its parent's history up to the branching point, and nothing that either does
-   afterward changes the other. Nor does removing either.
+   afterward changes the other.
 5. After each step, I hold the latest figure that was known then for every series and period.
-6. Whatever the server has confirmed or delivered is still there after a crash, unless I've removed it.
-7. My scores compare the forecasts that I made with the first and the final figures, exactly.
-8. No release that I load has a figure for a period that hadn't begun by its date, and no other
+6. A crash undoes nothing that the server has confirmed or delivered. It's there until I remove it,
+   and once a removal is confirmed, that run never comes back.
+7. My scores compare the forecasts that I made with the first and the final figures, exactly. Each
+   forecast is just one of scored, waiting and superseded, and HORIZONS summarizes just the errors that
+   ERRORS lists.
+8. A comparison is fair: both runs are measured on forecasts of the same things, made on the same
+   dates, against the same figures. Swapping the runs only swaps the numbers.
+9. No release that I load has a figure for a period that hadn't begun by its date, and no other
    release is refused as early.
-9. My existing data opens, even with an early release in it, and every run's figures, forecasts and
-   scores are as they were.
-10. A request that's cut short changes nothing, and I'm told so if I'm still listening, unless it's a
+10. I can remove any run, even when memory is full, and that changes no release and no other run. A new
+    run under its name behaves just as it would under a fresh one.
+11. Sound data from an older version opens, even with an early release in it, and its runs keep their
+    figures, forecasts and scores.
+12. A request that's cut short changes nothing, and I'm told so if I'm still listening, unless it's a
     shutdown that cut it short.
-11. A comparison is fair: both runs are measured on forecasts of the same things, made on the same
-    dates, against the same figures. Swapping the runs only swaps the numbers.
-12. Each of my run's forecasts is exactly one of scored, waiting and superseded, and HORIZONS
-    summarizes exactly the errors that ERRORS lists.
-13. HORIZONS, ERRORS and COMPARE use a figure only if every run named in the request has taken in its
-    release.
-14. Once a removal is confirmed, that run never comes back, even after a crash.
-15. A new run under a name that I've used before behaves just as it would under a fresh one.
-16. Removing a run changes no release.
-17. If my connection breaks before a reply can be sent, one line of the log says that any later
+13. If my connection breaks before a reply can be sent, one line of the log says that any later
     requests were dropped.
-18. A reply that's missing rows never ends in OK.
-19. I'm never told that nothing changed when my write was saved.
-20. A request that fails for lack of memory gets `ERR unsaved` or `ERR memory`, unless README.md says
-    that the line can't be delivered. Other failures aren't called `memory`.
-21. I can remove any run, even when memory is full.
+14. A reply that's missing rows never ends in OK.
+15. I'm never told that nothing changed when my write was saved.
+16. A request that fails for lack of memory gets `ERR unsaved` or `ERR memory`, unless README.md says
+    that the line can't be delivered. Just one other failure may be called `memory`: when memory is over
+    half full and every connection is taken, a request that's ended to let another client in may get it
+    in place of `ERR full`, since the listener doesn't tell the two apart.
 
 ## Other rules
-- A run is scored only on what it has received, since a score gives away the figure that it's measured
-  against. It's scored against final figures once FINISH has ended its forecasting.
 - The final figure is the latest one loaded for its series and period, by date of publication. There's
   no way to mark one as final.
 - A release can't be acknowledged without a forecast. A client that has nothing new to say repeats its
@@ -91,8 +89,6 @@ None.
   the server can't tell whether the reset discarded some.
 - The server only sees a client's reading in steps of up to about 360 KB, so one that reads less than
   that in an hour may count as not reading.
-- Once memory is over half full, a request that pauses as it arrives may get `ERR memory`. If every
-  connection is also taken, so may one that's ended to let another client in, which otherwise gets
-  `ERR full`. The listener doesn't tell the two apart.
+- Once memory is over half full, a request that pauses as it arrives may get `ERR memory`.
 - The runs are checked at every start, and not just when they're converted, since an earlier version
   may have converted them. If any is unsound, the server serves none.
