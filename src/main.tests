@@ -33,8 +33,20 @@ fn ask_on(connection: Str, request: Str) -> Text {
 
 fn ask(request: Str) -> Text { ask_on("client", request) }
 
+// Sends each request on a connection of its own, in many orders. They're tried both with small
+// delays and with none, since writes that arrive together are saved together, before any of them
+// replies.
+fn ask_at_once(requests: [Text]) -> List<Text> {
+  arrive_together = each(false, true)
+  simulate(only: [], () => {
+    if arrive_together { sim.set_max_delay(0s) }
+    tasks.map_index(requests.size, i => ask_on("client-{i}", requests[i]))
+  })
+}
+
 fn load(title: Str, rows: Str) -> Text { ask("LOAD {title}\n{rows}\nEND") }
 
+// Cuts the power and starts the server again. The next `ask` opens a new connection.
 fn restart() {
   power_loss()
   start([])
@@ -593,7 +605,7 @@ test "clients that ask for the next step at once all get the same one" {
   with_server(() => {
     start_island_run()
     expect ack("a 0", "gdp 2030 1") == "OK forecasts=1"
-    answers = simulate(only: [], () => tasks.map_index(3, i => ask_on("client-{i}", "NEXT a 0")))
+    answers = ask_at_once(["NEXT a 0", "NEXT a 0", "NEXT a 0"])
     expect answers.all(answer => answer == february)
     expect ask("STATUS a").starts_with("OK step=1 ")
   })
@@ -603,13 +615,8 @@ test "a forecast that races with the next release is either the one that's kept,
   with_server(() => {
     start_island_run()
     expect ack("a 0", "gdp 2030 1") == "OK forecasts=1"
-    (next, change) = simulate(
-      only: [],
-      () => tasks.all(
-        () => ask_on("one", "NEXT a 0"),
-        () => ask_on("two", "ACK a 0\ngdp 2030 2\nEND"),
-      ),
-    )
+    answers = ask_at_once(["NEXT a 0", "ACK a 0\ngdp 2030 2\nEND"])
+    (next, change) = (answers[0], answers[1])
     expect next == february
     expect change is "OK forecasts=1" | "ERR locked"
     kept = if change == "ERR locked" { 1 } else { 2 }
@@ -664,8 +671,7 @@ test "a branch needs a new name, and a step that its parent has reached" {
 test "when two clients take the same name at once, one gets it" {
   with_server(() => {
     start_island_run()
-    requests = ["BRANCH b a 0", "START b 2024-03-01"]
-    answers = simulate(only: [], () => tasks.map_index(2, i => ask_on("client-{i}", requests[i])))
+    answers = ask_at_once(["BRANCH b a 0", "START b 2024-03-01"])
     expect answers.sorted() == ["ERR exists", ask("KNOWN a")]
   })
 }
@@ -902,9 +908,8 @@ test "a branch is compared with its parent on the figures that both have, even a
       OK scored=2 waiting=0
       """
     expect ask("COMPARE a b") == finished
-    power_loss()
-    start([])
-    expect ask_on("after", "COMPARE a b") == finished
+    restart()
+    expect ask("COMPARE a b") == finished
   })
 }
 
@@ -958,13 +963,12 @@ test "a comparison that races with writes sees each of them whole or not at all"
   with_server(() => {
     branch_sample_run()
     before = ask("COMPARE a b")
-    requests = [
+    answers = ask_at_once([
       "COMPARE a b",
       "FINISH b",
       "COMPARE b a",
       "LOAD 2024-03-01 flash\narrivals 2024-02 1\nEND",
-    ]
-    answers = simulate(only: [], () => tasks.map_index(4, i => ask_on("client-{i}", requests[i])))
+    ])
     after = """
       arrivals month h=0 first n=1 bias=-30,20 mae=30,20 rmse=30,20 closer=0,1
       arrivals month h=0 final n=1 bias=-70,-20 mae=70,20 rmse=70,20 closer=0,1
@@ -1171,14 +1175,6 @@ test "a run under its relatives' old name is just like one under a fresh name" {
   expect transcripts.all(transcript => transcript == transcripts[0])
 }
 
-// Writes that arrive together are saved together, before any of them replies.
-fn ask_at_once(requests: [Text]) -> List<Text> {
-  simulate(only: [], () => {
-    sim.set_max_delay(0s)
-    tasks.map_index(requests.size, i => ask_on("client-{i}", requests[i]))
-  })
-}
-
 test "a new run gets its own figures, even if it's at once removed and replaced by a later one" {
   request = each("START b 2024-03-01", "BRANCH b a 0")
   with_server(() => {
@@ -1269,13 +1265,12 @@ test "releases that are loaded behind a run while it's being read don't get into
   with_server(() => {
     load_island()
     known = ask("START a 2025-01-01")
-    requests = [
+    answers = ask_at_once([
       "LOAD 2024-12-31 late\narrivals 2024-01 1\narrivals 2024-03 1\nEND",
       "KNOWN a",
       "BRANCH b a 0",
       "LOAD 2024-01-01 early\ngdp 2023 1\nEND",
-    ]
-    answers = simulate(only: [], () => tasks.map_index(4, i => ask_on("client-{i}", requests[i])))
+    ])
     expect answers == ["OK loaded", known, known, "OK loaded"]
   })
 }
@@ -1358,11 +1353,10 @@ test "whatever fails, a client that has seen a release can't change its forecast
     expect not (reply == "ERR unsaved" and change == "ERR locked")
     expect ask_on("after", "NEXT a 0") == february
 
-    power_loss()
-    start([])
+    restart()
     kept = if change == "ERR locked" { 980 } else { 1000 }
-    expect ask_on("later", "FORECASTS a 0") == "arrivals 2024-02 {kept}\nOK forecasts=1"
-    expect ask_on("later", "READ a 1") == february
+    expect ask("FORECASTS a 0") == "arrivals 2024-02 {kept}\nOK forecasts=1"
+    expect ask("READ a 1") == february
   })
 }
 
@@ -1397,9 +1391,8 @@ test "whatever fails, a change to a run is made whole or not at all, and a confi
     expect status == changed or (status == unchanged and not was_told)
     expect not (reply == "ERR unsaved" and status == changed)
 
-    power_loss()
-    start([])
-    if status == changed { expect ask_on("later", "STATUS {run}") == changed }
+    restart()
+    if status == changed { expect ask("STATUS {run}") == changed }
   })
 }
 
@@ -1411,13 +1404,12 @@ test "whatever fails, a run is removed whole or not at all, and never comes back
     branch = ask("SCORE c")
     reply = simulate(() => ask("REMOVE b"))
 
-    for connection in ["after", "later"] {
+    for connection in ["after", "client"] {
       answers = questions.map(question => ask_on(connection, question))
       is_gone = answers.all(answer => answer == "ERR missing")
       expect (is_gone and reply != "ERR unsaved") or (answers == before and reply != "OK removed")
       expect ask_on(connection, "SCORE c") == branch
-      power_loss()
-      start([])
+      restart()
     }
   })
 }
@@ -1461,9 +1453,8 @@ test "runs, branches and pending forecasts are as they were after a power failur
     questions = ["RUNS", "HISTORY b", "READ b 0", "KNOWN b", "FORECASTS b 1", "SCORE a", "SCORE b"]
     before = questions.map(question => ask(question))
 
-    power_loss()
-    start([])
-    expect questions.map(question => ask_on("after", question)) == before
+    restart()
+    expect questions.map(question => ask(question)) == before
   })
 }
 
