@@ -10,48 +10,17 @@ import server/scenarios { power_loss, send_sigterm, set_disk_fault, start, wait,
 import ./archive { Archive }
 import ./figures { Figure }
 import ./model { Action, Model, Row }
+import ./scenes/client {
+  ack, ask, ask_at_once, ask_on, describe, load, remove, restart, step, swapped, with_data,
+  with_server,
+}
+import ./scenes/fixtures {
+  branch_sample_run, branched_data, early_data, family, february, finish_sample_branch,
+  finish_sample_run, grow_family, load_five_releases, load_sample_file, sample_file,
+  start_after_january,
+}
 
 with scenarios
-
-fn with_server(scenario: fn()) { scenarios.run(main, settings: ["--port", "8090"], scenario) }
-
-// Starts the server on a data folder that has these files.
-fn with_data(folder: [(Str, [u8])], scenario: fn()) {
-  paths = folder.map(((name, _)) => "data/{name}")
-  var files = List<(Str, [u8])>()
-  for at, path in paths { files.push((path, folder[at].1)) }
-
-  scenarios.run(main, settings: ["--port", "8090"], files: files, scenario)
-}
-
-// Sends a request on the named connection, which stays open. Returns the reply, which is empty if
-// there wasn't one. A rejection is cut down to ERR and its code.
-fn ask_on(connection: Str, request: Str) -> Text {
-  reply = write_bytes(connection, "{request}\n", 10s).bytes().utf8_lossy()
-  if reply.words().list() is ["ERR", code, ..] { "ERR {code}" } else { reply.trim_end() }
-}
-
-fn ask(request: Str) -> Text { ask_on("client", request) }
-
-// Sends each request on a connection of its own, in many orders. They're tried both with small
-// delays and with none, since writes that arrive together are saved together, before any of them
-// replies.
-fn ask_at_once(requests: [Text]) -> List<Text> {
-  arrive_together = each(false, true)
-  simulate(only: [], () => {
-    if arrive_together { sim.set_max_delay(0s) }
-    tasks.map_index(requests.size, i => ask_on("client-{i}", requests[i]))
-  })
-}
-
-fn load(title: Str, rows: Str) -> Text { ask("LOAD {title}\n{rows}\nEND") }
-
-// Cuts the power and starts the server again. The next `ask` opens a new connection.
-fn restart() {
-  power_loss()
-  start([])
-  scenarios.close("client")
-}
 
 // ## Loading
 
@@ -142,10 +111,6 @@ test "a mistake in any row, or a conflict, is reported ahead of an early figure"
   })
 }
 
-// The server wrote this before it refused early releases. It was sent `LOAD 2023-03-10 february`
-// with `arrivals 2024-02 1000`, and `START a 2023-06-01`. The log's padding has been cut off.
-const early_data = embed "../samples/early-data/"
-
 test "an early release that's already stored is kept, delivered and scored" {
   with_data(early_data, () => {
     figure = "arrivals 2024-02 1000 2023-03-10"
@@ -227,7 +192,6 @@ test "a request that trickles in has five minutes to arrive" {
 
 // ## Requests that are cut short
 
-const island_file: Str = embed "../samples/island.txt"
 const incomplete = "ERR incomplete every line needs its newline, and rows need their END\n"
 
 // What a client does once it has sent its last byte.
@@ -250,9 +214,9 @@ fn send_last(text: Str, ending: Ending) -> Text {
 
 test "a file without its last newline is told that its last release wasn't loaded" {
   with_server(() => {
-    expect send_last(island_file.trim_end(), each(Ending.all))
+    expect send_last(sample_file.trim_end(), each(Ending.all))
       == "OK loaded\n".repeat(3) + incomplete
-    expect send_last(island_file, :closes_sending_side)
+    expect send_last(sample_file, :closes_sending_side)
       == "OK unchanged\n".repeat(3) + "OK loaded\n"
   })
 }
@@ -269,7 +233,7 @@ test "a long file that's cut short gets all of its other replies first" {
 test "an ACK or a NEXT that's cut short changes nothing, and blanks don't begin a request" {
   with_server(() => {
     ending = each(Ending.all)
-    _ = send_last(island_file, ending)
+    _ = send_last(sample_file, ending)
     _ = send_last("START a 2024-03-01\nACK a 0\narrivals 2024-02 1030\nEND\n", ending)
     expect send_last("ACK a 0\narrivals 2024-02 5\n", ending) == incomplete
     expect send_last("NEXT a 0", ending) == incomplete
@@ -279,7 +243,7 @@ test "an ACK or a NEXT that's cut short changes nothing, and blanks don't begin 
 }
 
 test "a client that falls silent within a request is told so after a minute" {
-  sent = each(island_file.trim_end(), "RUNS", "RUNS\nRUNS", "\n  RUNS", "RUNS\nACK a 0\n")
+  sent = each(sample_file.trim_end(), "RUNS", "RUNS\nRUNS", "\n  RUNS", "RUNS\nACK a 0\n")
   with_server(() => {
     _ = write_bytes("client", sent, 1s)
     wait(55s)
@@ -345,12 +309,12 @@ test "a file whose replies aren't read is logged as dropped, and can be loaded a
   with_server(() => {
     since = scenarios.checkpoint()
     socket = net.connect("127.0.0.1", 8090)
-    expect Net.write(socket, island_file) is :sent
+    expect Net.write(socket, sample_file) is :sent
     Net.close(socket)
     wait(1s)
     expect count_dropped(since) == 1
 
-    expect send_last(island_file, :closes_sending_side).ends_with("OK loaded\n")
+    expect send_last(sample_file, :closes_sending_side).ends_with("OK loaded\n")
     expect count_dropped(since) == 1
     _ = ask("START a 2024-03-01")
     _ = ack("a 0", "arrivals 2024-02 1030")
@@ -365,7 +329,7 @@ test "however and whenever a client leaves, its last request is carried out or o
   stay = each(1ms, 15ms, 25ms, 1s)
   resets = each(false, true)
   with_server(() => {
-    start_island_run()
+    start_after_january()
     set_disk_fault(:slow(10ms))
     since = scenarios.checkpoint()
     socket = net.connect("127.0.0.1", 8090)
@@ -462,18 +426,9 @@ test "every kind of long reply waits an hour for its reader, and has no OK if it
 
 // ## Starting
 
-// January's arrivals are first put at 900, and then revised to 950 and to 940.
-fn load_island() {
-  expect load("2024-02-10 jan", "arrivals 2024-01 900") == "OK loaded"
-  expect load("2024-03-10 feb", "arrivals 2024-01 950\narrivals 2024-02 1000") == "OK loaded"
-  expect load("2024-04-10 mar", "arrivals 2024-02 1040\narrivals 2024-03 1200") == "OK loaded"
-  expect load("2024-12-01 audit", "arrivals 2024-01 940\narrivals 2024-03 1100") == "OK loaded"
-  expect load("2024-03-10 prices", "cpi 2024-02 -0.25") == "OK loaded"
-}
-
 test "a run starts with the latest figures that had been published by the end of its first day" {
   with_server(() => {
-    load_island()
+    load_five_releases()
     expect ask("START a 0000-01-01") == "OK step=0 date=0000-01-01 event=start"
     expect ask("START b 2024-03-09")
       == "arrivals 2024-01 900 2024-02-10\nOK step=0 date=2024-03-09 event=start"
@@ -495,7 +450,7 @@ test "a run starts with the latest figures that had been published by the end of
 
 test "what a run knows isn't changed by a later load, or by starting it again" {
   with_server(() => {
-    load_island()
+    load_five_releases()
     known = ask("START a 2024-03-09")
     expect load("2024-02-20 fix", "arrivals 2024-01 910") == "OK loaded"
     expect ask("START a 2024-12-01") == "ERR exists"
@@ -506,29 +461,9 @@ test "what a run knows isn't changed by a later load, or by starting it again" {
 
 // ## Stepping
 
-fn ack(place: Str, rows: Str) -> Text { ask("ACK {place}\n{rows}\nEND") }
-
-// Acknowledges a step with one forecast, and returns the next.
-fn step(place: Str, forecast: Str = "gdp 2030 1") -> Text {
-  expect ack(place, forecast) == "OK forecasts=1"
-  ask("NEXT {place}")
-}
-
-// Loads the island's releases, and starts the run "a" after the first of them.
-fn start_island_run() {
-  load_island()
-  expect ask("START a 2024-03-01").ends_with("OK step=0 date=2024-03-01 event=start")
-}
-
-const february = """
-  arrivals 2024-01 950 2024-03-10
-  arrivals 2024-02 1000 2024-03-10
-  OK step=1 date=2024-03-10 event=release:feb
-  """
-
 test "each release is held back until the last is acknowledged, even on the same day" {
   with_server(() => {
-    start_island_run()
+    start_after_january()
     expect ask("NEXT a 0") == "ERR unacknowledged"
     expect ask("ACK a 0\nEND") == "ERR empty"
     expect ack("a 1", "gdp 2030 1") == "ERR ahead"
@@ -546,7 +481,7 @@ test "each release is held back until the last is acknowledged, even on the same
 
 test "forecasts can be replaced until the next release is delivered, and not after" {
   with_server(() => {
-    start_island_run()
+    start_after_january()
     expect ack("a 0", "arrivals 2024-02 1\narrivals 2024-03 2") == "OK forecasts=2"
     expect step("a 0", "arrivals 2024-02 980") == february
     expect ack("a 0", "arrivals 2024-02 1000") == "ERR locked"
@@ -557,7 +492,7 @@ test "forecasts can be replaced until the next release is delivered, and not aft
 
 test "a forecast of a figure that the run has is refused, and others give nothing away" {
   with_server(() => {
-    start_island_run()
+    start_after_january()
     expect ack("a 0", "arrivals 2024-02 1\narrivals 2024-01 900") == "ERR published"
     expect ack("a 0", "cpi 2024-02 1\nunheard-of 2024 1\narrivals 2024 1") == "OK forecasts=3"
   })
@@ -565,7 +500,7 @@ test "a forecast of a figure that the run has is refused, and others give nothin
 
 test "a step can be asked for again, and is the same whatever has happened since" {
   with_server(() => {
-    start_island_run()
+    start_after_january()
     expect step("a 0") == february
     expect load("2024-03-05 fix", "arrivals 2024-01 910") == "OK loaded"
     expect ack("a 1", "gdp 2030 1") == "OK forecasts=1"
@@ -580,7 +515,7 @@ test "a step can be asked for again, and is the same whatever has happened since
 
 test "figures that are loaded behind a run come with its next step, unless it has later ones" {
   with_server(() => {
-    start_island_run()
+    start_after_january()
     expect step("a 0") == february
     expect load("2024-03-05 late", "arrivals 2024-01 910\ngdp 2023 77") == "OK loaded"
     expect step("a 1") == """
@@ -603,7 +538,7 @@ test "a run at the end of the archive goes on once there's another release" {
 
 test "clients that ask for the next step at once all get the same one" {
   with_server(() => {
-    start_island_run()
+    start_after_january()
     expect ack("a 0", "gdp 2030 1") == "OK forecasts=1"
     answers = ask_at_once(["NEXT a 0", "NEXT a 0", "NEXT a 0"])
     expect answers.all(answer => answer == february)
@@ -613,7 +548,7 @@ test "clients that ask for the next step at once all get the same one" {
 
 test "a forecast that races with the next release is either the one that's kept, or refused" {
   with_server(() => {
-    start_island_run()
+    start_after_january()
     expect ack("a 0", "gdp 2030 1") == "OK forecasts=1"
     answers = ask_at_once(["NEXT a 0", "ACK a 0\ngdp 2030 2\nEND"])
     (next, change) = (answers[0], answers[1])
@@ -629,7 +564,7 @@ test "a forecast that races with the next release is either the one that's kept,
 
 test "a branch shares its parent's history up to a step, and knows nothing of what came after" {
   with_server(() => {
-    start_island_run()
+    start_after_january()
     expect step("a 0", "arrivals 2024-02 980") == february
     known = ask("KNOWN a")
     _ = step("a 1", "arrivals 2024-03 1111")
@@ -661,7 +596,7 @@ test "a branch shares its parent's history up to a step, and knows nothing of wh
 
 test "a branch needs a new name, and a step that its parent has reached" {
   with_server(() => {
-    start_island_run()
+    start_after_january()
     expect ask("BRANCH a a 0") == "ERR exists"
     expect ask("BRANCH b b 0") == "ERR missing"
     expect ask("BRANCH b a 1") == "ERR ahead"
@@ -670,7 +605,7 @@ test "a branch needs a new name, and a step that its parent has reached" {
 
 test "when two clients take the same name at once, one gets it" {
   with_server(() => {
-    start_island_run()
+    start_after_january()
     answers = ask_at_once(["BRANCH b a 0", "START b 2024-03-01"])
     expect answers.sorted() == ["ERR exists", ask("KNOWN a")]
   })
@@ -680,7 +615,7 @@ test "when two clients take the same name at once, one gets it" {
 
 test "finishing locks a run's forecasts for good, and moves it to the end of the archive" {
   with_server(() => {
-    start_island_run()
+    start_after_january()
     expect ask("FINISH a") == "ERR unacknowledged"
     expect ack("a 0", "gdp 2030 1") == "OK forecasts=1"
     for _ in 0..2 {
@@ -703,7 +638,7 @@ test "finishing locks a run's forecasts for good, and moves it to the end of the
 
 test "finishing a run that started after the last release doesn't move its date back" {
   with_server(() => {
-    load_island()
+    load_five_releases()
     _ = ask("START a 2029-01-01")
     expect ack("a 0", "gdp 2030 1") == "OK forecasts=1"
     expect ask("FINISH a") == "OK step=1 date=2029-01-01 event=finish forecasts=0"
@@ -714,7 +649,7 @@ test "finishing a run that started after the last release doesn't move its date 
 
 test "a run is scored on the figures that it has received, and on final ones once it's finished" {
   with_server(() => {
-    start_island_run()
+    start_after_january()
     expect ack("a 0", "arrivals 2024-02 1030\ncpi 2024-02 0.5") == "OK forecasts=2"
     expect ask("SCORE a") == "OK step=0 date=2024-03-01 event=start scored=0 waiting=2"
 
@@ -747,7 +682,7 @@ test "a run is scored on the figures that it has received, and on final ones onc
 
 test "a forecast outlasts a refused ACK, and is scored on a late figure that was corrected that day" {
   with_server(() => {
-    start_island_run()
+    start_after_january()
     expect load("2024-02-20 late", "gdp 2023 770") == "OK loaded"
     expect load("2024-02-20 fix", "gdp 2023 77") == "OK loaded"
     expect ack("a 0", "gdp 2023 80") == "OK forecasts=1"
@@ -762,21 +697,6 @@ test "a forecast outlasts a refused ACK, and is scored on a late figure that was
 }
 
 // ## Horizons
-
-fn load_island_file() {
-  expect ask(island_file) == "OK loaded\n".repeat(4).trim_end()
-}
-
-// Takes the run "a" through the sample's releases. It forecasts February twice during that month.
-fn finish_sample_run() {
-  load_island_file()
-  _ = ask("START a 2024-02-01")
-  expect ack("a 0", "arrivals 2024-01 880\narrivals 2024-02 900") == "OK forecasts=2"
-  _ = ask("NEXT a 0")
-  _ = step("a 1", "arrivals 2024-02 970")
-  expect ack("a 2", "arrivals 2024-03 1160\narrivals 2024-04 1300") == "OK forecasts=2"
-  _ = ask("FINISH a")
-}
 
 test "each horizon is scored apart, on the last forecast of each period at that horizon" {
   with_server(() => {
@@ -807,7 +727,7 @@ test "a series' errors are listed, and one that wasn't forecast has none, publis
 
 test "a pending forecast supersedes a locked one only until it's replaced" {
   with_server(() => {
-    load_island_file()
+    load_sample_file()
     _ = ask("START a 2024-02-01")
     _ = step("a 0", "arrivals 2024-02 900")
     expect ack("a 1", "arrivals 2024-02 970") == "OK forecasts=1"
@@ -877,19 +797,6 @@ test "a report is refused for its words, then its names, then a missing run" {
 
 // ## Comparing
 
-// Branches "b" from the sample run, with another forecast for February.
-fn branch_sample_run() {
-  finish_sample_run()
-  _ = ask("BRANCH b a 1")
-  expect ack("b 1", "arrivals 2024-02 1020") == "OK forecasts=1"
-}
-
-fn finish_sample_branch() {
-  _ = ask("NEXT b 1")
-  expect ack("b 2", "arrivals 2024-03 1240") == "OK forecasts=1"
-  _ = ask("FINISH b")
-}
-
 test "a branch is compared with its parent on the figures that both have, even after a restart" {
   with_server(() => {
     branch_sample_run()
@@ -935,7 +842,7 @@ test "a pair needs the same date and separate ACKs, but may tie or have been sup
 
 test "a comparison leaves out a release that only one run has, even the run that's behind" {
   with_server(() => {
-    load_island_file()
+    load_sample_file()
     for (run, value) in [("p", 990), ("q", 950)] {
       _ = ask("START {run} 2024-02-10")
       expect ack("{run} 0", "arrivals 2024-02 {value}") == "OK forecasts=1"
@@ -981,36 +888,6 @@ test "a comparison that races with writes sees each of them whole or not at all"
 
 // ## A family of runs
 
-// Both "b" and "d" are branched from "a", and "c" from "b".
-fn grow_family() {
-  branch_sample_run()
-  finish_sample_branch()
-  for (run, parent) in [("c", "b"), ("d", "a")] {
-    _ = ask("BRANCH {run} {parent} 2")
-    expect ack("{run} 2", "arrivals 2024-03 1100") == "OK forecasts=1"
-  }
-}
-
-const family: List<Text> = ["a", "b", "c", "d"]
-
-// The server wrote that family before it could remove runs. The log's padding has been cut off.
-const branched_data = embed "../samples/branched-data/"
-
-// Returns the replies to all that can be asked about some runs, up to their step 3.
-fn describe(runs: [Text]) -> List<Text> {
-  var requests = List<Text>()
-  for run in runs {
-    requests += ["STATUS", "HISTORY", "KNOWN", "SCORE", "HORIZONS"].map(word => "{word} {run}")
-    requests.push("ERRORS {run} arrivals")
-    requests += runs.map(other => "COMPARE {run} {other}")
-    for number in 0..=3 {
-      requests += ["READ {run} {number}", "FORECASTS {run} {number}"]
-    }
-  }
-
-  requests.map(request => ask(request))
-}
-
 test "runs and branches in older data are the same as new ones" {
   var replies = List<Text>()
   with_server(() => {
@@ -1055,11 +932,9 @@ test "the server refuses to start on runs that aren't sound" {
 
 // ## Removing
 
-fn remove(run: Str) { expect ask("REMOVE {run}") == "OK removed" }
-
 // Takes the run "a" through the sample's releases, and removes it.
 fn remove_trial() {
-  load_island_file()
+  load_sample_file()
   _ = ask("START a 2024-03-01")
   _ = step("a 0", "arrivals 2024-02 1030")
   expect ack("a 1", "arrivals 2024-03 1160") == "OK forecasts=1"
@@ -1088,7 +963,7 @@ test "a removed run is missing on any connection and after a restart, and the re
     restart()
     expect ask("RUNS") == "OK runs=0"
     expect describe(["a"]).all(reply => reply == "ERR missing")
-    expect ask(island_file) == "OK unchanged\n".repeat(4).trim_end()
+    expect ask(sample_file) == "OK unchanged\n".repeat(4).trim_end()
   })
 }
 
@@ -1178,7 +1053,7 @@ test "a run under its relatives' old name is just like one under a fresh name" {
 test "a new run gets its own figures, even if it's at once removed and replaced by a later one" {
   request = each("START b 2024-03-01", "BRANCH b a 0")
   with_server(() => {
-    start_island_run()
+    start_after_january()
     answers = ask_at_once([request, "REMOVE b", "START b 2025-01-01"])
     expect answers[0] == ask("KNOWN a") or answers[0] == "ERR exists"
   })
@@ -1188,7 +1063,7 @@ test "a step that's been taken is confirmed, even if its run is at once removed"
   (request, reply) =
     each(("NEXT a 0", february), ("FINISH a", "OK step=1 date=2024-12-01 event=finish forecasts=0"))
   with_server(() => {
-    start_island_run()
+    start_after_january()
     expect ack("a 0", "gdp 2030 1") == "OK forecasts=1"
     answers = ask_at_once([request, "BRANCH witness a 1", "REMOVE a"])
     was_taken = answers[1].contains("OK step=1 ")
@@ -1263,7 +1138,7 @@ fn replay_to_february() -> List<Text> {
 
 test "releases that are loaded behind a run while it's being read don't get into the reply" {
   with_server(() => {
-    load_island()
+    load_five_releases()
     known = ask("START a 2025-01-01")
     answers = ask_at_once([
       "LOAD 2024-12-31 late\narrivals 2024-01 1\narrivals 2024-03 1\nEND",
@@ -1279,7 +1154,7 @@ test "releases that are loaded behind a run while it's being read don't get into
 
 test "a release isn't delivered while the forecasts can't be locked on disk" {
   with_server(() => {
-    start_island_run()
+    start_after_january()
     expect ack("a 0", "gdp 2030 1") == "OK forecasts=1"
     set_disk_fault(:full)
     reply = write_bytes("writer", "NEXT a 0\nSTATUS a\n", 10s)
@@ -1294,7 +1169,7 @@ test "a release isn't delivered while the forecasts can't be locked on disk" {
 
 test "another client can't read a step that's still being saved, and a shutdown waits for it" {
   with_server(() => {
-    start_island_run()
+    start_after_january()
     expect ack("a 0", "gdp 2030 1") == "OK forecasts=1"
     set_disk_fault(:slow(1s))
     (reply, _) = tasks.all(
@@ -1322,7 +1197,7 @@ test "a request that repeats or clashes with an unsaved write isn't answered unt
   )
   loses_power = each(false, true)
   with_server(() => {
-    start_island_run()
+    start_after_january()
     expect ack("a 0", "gdp 2030 1") == "OK forecasts=1"
     set_disk_fault(:slow(2s))
     (_, reply, _) = tasks.all(
@@ -1344,7 +1219,7 @@ test "a request that repeats or clashes with an unsaved write isn't answered unt
 // full disk or a failed sync, at each write and sync in turn.
 test "whatever fails, a client that has seen a release can't change its forecast" {
   with_server(() => {
-    start_island_run()
+    start_after_january()
     expect ack("a 0", "arrivals 2024-02 980") == "OK forecasts=1"
     reply = simulate(() => ask("NEXT a 0"))
 
@@ -1381,7 +1256,7 @@ test "whatever fails, a change to a run is made whole or not at all, and a confi
     ("FINISH a", "a", "OK step=1 date=2024-12-01 event=finish forecasts=0"),
   )
   with_server(() => {
-    start_island_run()
+    start_after_january()
     expect ack("a 0", "gdp 2030 1") == "OK forecasts=1"
     unchanged = ask("STATUS {run}")
     reply = simulate(() => ask(request))
@@ -1445,7 +1320,7 @@ test "a long run stays removed if the power or the disk fails while its steps ar
 
 test "runs, branches and pending forecasts are as they were after a power failure" {
   with_server(() => {
-    start_island_run()
+    start_after_january()
     expect step("a 0", "arrivals 2024-02 980") == february
     _ = ask("BRANCH b a 1")
     for run in ["a", "b"] { expect ack("{run} 1", "{run} 2024 1") == "OK forecasts=1" }
@@ -1623,16 +1498,6 @@ fn rival_actions(edit rng: random.Rng, plain: Model, run: Str, other: Str) -> Li
     8..=11 => acks
     else => acks + [:next(run, number)]
   }
-}
-
-// Swaps the two numbers in each word of a comparison.
-fn swapped(reply: Str) -> Text {
-  reply.lines().map(line => line.words().map(word => swapped_word(word)).join(" ")).join("\n")
-}
-
-fn swapped_word(word: Str) -> Text {
-  [name, a, b] = word.split_in(ascii_set("=,")).list() else return word
-  "{name}={b},{a}"
 }
 
 test "runs that keep forecasting the same things agree with the model, and swapping them swaps the numbers" {
