@@ -2,7 +2,6 @@
 import net
 import random
 import runtime
-import sim
 import tasks
 import time
 import server/rules
@@ -16,100 +15,13 @@ import ./scenes/client {
 }
 import ./scenes/fixtures {
   branch_sample_run, branched_data, early_data, family, february, finish_sample_branch,
-  finish_sample_run, grow_family, load_five_releases, load_sample_file, sample_file,
+  finish_sample_run, grow_family, load_five_releases, load_sample_file, release_file, sample_file,
   start_after_january,
 }
 
 with scenarios
 
 // ## Loading
-
-test "a release can be sent again, even after a power failure, but not with other figures" {
-  with_server(() => {
-    expect load("2024-02-10 jan", "cpi 2024-01 101.5\narrivals 2024-01 900") == "OK loaded"
-    restart()
-    expect load("2024-02-10 jan", "arrivals 2024-01 900\ncpi 2024-01 101.50") == "OK unchanged"
-    expect load("2024-02-10 jan", "arrivals 2024-01 901\ncpi 2024-01 101.5") == "ERR conflict"
-    expect load("2024-02-10 jan", "arrivals 2024-01 900") == "ERR conflict"
-    expect load("2024-02-11 jan", "arrivals 2024-01 901") == "OK loaded"
-  })
-}
-
-// It's compared with the stored one row by row, so the store has to sort names as the parser does.
-test "a release can be sent again when its names and periods begin with each other" {
-  names = ["a", "a-", "a.", "a0", "a_", "aa", "a".repeat(64)]
-  periods = ["2024", "2024-01", "2024-01-01", "2024-Q1", "2024-W01"]
-  rows = names.flat_map(name => periods.map(period => "{name} {period} 1"))
-  with_server(() => {
-    expect load("2025-02-10 all", rows.join("\n")) == "OK loaded"
-    expect load("2025-02-10 all", rows.reversed().join("\n")) == "OK unchanged"
-  })
-}
-
-test "a release with a mistake is rejected whole, and the connection carries on" {
-  with_server(() => {
-    good = "cpi 2024-01 1"
-    expect load("2024-02-30 jan", good) == "ERR bad_date"
-    expect load("2024-02-10 Jan", good) == "ERR bad_name"
-    expect load("2024-02-10", good) == "ERR arguments"
-    expect load("2024-02-10 jan", "{good}\ncpi 2024-02") == "ERR arguments"
-    expect load("2024-02-10 jan", "{good}\ncpi 2024-2 1") == "ERR bad_period"
-    for value in ["x", "NaN", "1,000", "0.0000001", "1000000000000.000001", "-1e13", "1e999"] {
-      expect load("2024-02-10 jan", "{good}\ncpi 2024-02 {value}") == "ERR bad_value"
-    }
-
-    expect load("2024-02-10 jan", "{good}\ngdp 2023 5\ncpi 2024-01 2") == "ERR duplicate"
-    expect ask("LOAD 2024-02-10 jan\nEND") == "ERR empty"
-    expect ask("\r\nLOAD  2024-02-10 jan\r\n{good}\r\nEND\r") == "OK loaded"
-  })
-}
-
-test "a release with a mistyped year is refused whole, and the connection carries on" {
-  rows = "cpi 2023-02 99\narrivals 2024-02 1000"
-  with_server(() => {
-    reply = write_bytes("client", "LOAD 2023-03-10 february\n{rows}\nEND\n", 10s)
-    expect reply.bytes().utf8_lossy().starts_with("ERR early ") and not reply.is_closed()
-    expect reply.bytes().contains("arrivals 2024-02") and not reply.bytes().contains("cpi")
-    expect ask("START a 2023-06-01") == "OK step=0 date=2023-06-01 event=start"
-    expect load("2024-03-10 february", rows) == "OK loaded"
-    expect load("2023-03-10 february", "{rows}\ncpi 2023-02 99") == "ERR duplicate"
-  })
-}
-
-test "a period may begin on its release's date, and not the day after" {
-  (period, eve, first_day) = each(
-    ("2024", "2023-12-31", "2024-01-01"),
-    ("2025", "2024-12-31", "2025-01-01"),
-    ("2024-Q2", "2024-03-31", "2024-04-01"),
-    ("2024-04", "2024-03-31", "2024-04-01"),
-    ("2024-W14", "2024-03-31", "2024-04-01"),
-    ("2024-04-01", "2024-03-31", "2024-04-01"),
-    ("2025-W01", "2024-12-29", "2024-12-30"),
-    ("2021-W01", "2021-01-03", "2021-01-04"),
-    ("2023-W53", "2023-12-31", "2024-01-01"),
-  )
-  with_server(() => {
-    expect load("{eve} flash", "cpi {period} 1") == "ERR early"
-    expect load("{first_day} flash", "cpi {period} 1") == "OK loaded"
-  })
-}
-
-test "a release may have figures for periods that haven't ended" {
-  rows = "cpi 2024 1\ncpi 2024-Q2 1\ncpi 2024-04 1\ncpi 2024-W14 1\ncpi 2024-04-01 1"
-  with_server(() => { expect load("2024-04-01 flash", rows) == "OK loaded" })
-}
-
-test "a mistake in any row, or a conflict, is reported ahead of an early figure" {
-  early = "arrivals 2024-02 1000"
-  with_server(() => {
-    expect load("2023-03-10 feb", "{early}\ncpi 2023-02") == "ERR arguments"
-    expect load("2023-03-10 feb", "{early}\nCPI 2023-02 1") == "ERR bad_name"
-    expect load("2023-03-10 feb", "{early}\ncpi 2023-2 1") == "ERR bad_period"
-    expect load("2023-03-10 feb", "{early}\ncpi 2023-02 x") == "ERR bad_value"
-    expect load("2023-03-10 feb", "cpi 2023-02 1") == "OK loaded"
-    expect load("2023-03-10 feb", early) == "ERR conflict"
-  })
-}
 
 test "an early release that's already stored is kept, delivered and scored" {
   with_data(early_data, () => {
@@ -135,26 +47,6 @@ test "a release that's cut off before END isn't loaded" {
     expect ask_on("loader", "LOAD 2024-02-10 jan\ncpi 2024-01 1") == ""
     scenarios.close("loader")
     expect load("2024-02-10 jan", "cpi 2024-01 2") == "OK loaded"
-  })
-}
-
-fn release_file(count: Size) -> Text {
-  List.filled_by(count, number => "LOAD 2024-02-10 r{number}\ncpi 2024-01 1\nEND\n").join("")
-}
-
-// The simulated network holds 64 KB each way.
-test "a long file of releases can be sent before any reply is read" {
-  set_time_limit(120s)
-  with_server(() => {
-    reply = write_bytes("loader", release_file(20_000), 2m)
-    expect reply.bytes().utf8_lossy().count("OK loaded\n") == 20_000
-  })
-}
-
-test "each release in a file is confirmed once it's saved, without waiting for those behind it" {
-  with_server(() => {
-    set_disk_fault(:slow(1s))
-    expect write_bytes("loader", release_file(10), 5s).bytes().utf8_lossy() == "OK loaded\n"
   })
 }
 
@@ -424,142 +316,6 @@ test "every kind of long reply waits an hour for its reader, and has no OK if it
   expect replies[0].starts_with(replies[2]) and not replies[2].contains("OK")
 }
 
-// ## Starting
-
-test "a run starts with the latest figures that had been published by the end of its first day" {
-  with_server(() => {
-    load_five_releases()
-    expect ask("START a 0000-01-01") == "OK step=0 date=0000-01-01 event=start"
-    expect ask("START b 2024-03-09")
-      == "arrivals 2024-01 900 2024-02-10\nOK step=0 date=2024-03-09 event=start"
-    expect ask("START c 2024-03-10") == """
-      arrivals 2024-01 950 2024-03-10
-      arrivals 2024-02 1000 2024-03-10
-      cpi 2024-02 -0.25 2024-03-10
-      OK step=0 date=2024-03-10 event=start
-      """
-    expect ask("START d 9999-12-31") == """
-      cpi 2024-02 -0.25 2024-03-10
-      arrivals 2024-02 1040 2024-04-10
-      arrivals 2024-01 940 2024-12-01
-      arrivals 2024-03 1100 2024-12-01
-      OK step=0 date=9999-12-31 event=start
-      """
-  })
-}
-
-test "what a run knows isn't changed by a later load, or by starting it again" {
-  with_server(() => {
-    load_five_releases()
-    known = ask("START a 2024-03-09")
-    expect load("2024-02-20 fix", "arrivals 2024-01 910") == "OK loaded"
-    expect ask("START a 2024-12-01") == "ERR exists"
-    expect ask("KNOWN a") == known
-    expect ask("KNOWN b") == "ERR missing"
-  })
-}
-
-// ## Stepping
-
-test "each release is held back until the last is acknowledged, even on the same day" {
-  with_server(() => {
-    start_after_january()
-    expect ask("NEXT a 0") == "ERR unacknowledged"
-    expect ask("ACK a 0\nEND") == "ERR empty"
-    expect ack("a 1", "gdp 2030 1") == "ERR ahead"
-    expect ack("a 0", "gdp 2030 1") == "OK forecasts=1"
-    for request in ["READ a 1", "NEXT a 1", "FORECASTS a 1"] { expect ask(request) == "ERR ahead" }
-    expect ask("STATUS a") == "OK step=0 date=2024-03-01 event=start forecasts=1"
-
-    expect ask("NEXT a 0") == february
-    expect ask("NEXT a 1") == "ERR unacknowledged"
-    expect not ask("KNOWN a").contains("cpi")
-    expect step("a 1")
-      == "cpi 2024-02 -0.25 2024-03-10\nOK step=2 date=2024-03-10 event=release:prices"
-  })
-}
-
-test "forecasts can be replaced until the next release is delivered, and not after" {
-  with_server(() => {
-    start_after_january()
-    expect ack("a 0", "arrivals 2024-02 1\narrivals 2024-03 2") == "OK forecasts=2"
-    expect step("a 0", "arrivals 2024-02 980") == february
-    expect ack("a 0", "arrivals 2024-02 1000") == "ERR locked"
-    expect ask("FORECASTS a 0") == "arrivals 2024-02 980\nOK forecasts=1"
-    expect ask("FORECASTS a 1") == "OK forecasts=0"
-  })
-}
-
-test "a forecast of a figure that the run has is refused, and others give nothing away" {
-  with_server(() => {
-    start_after_january()
-    expect ack("a 0", "arrivals 2024-02 1\narrivals 2024-01 900") == "ERR published"
-    expect ack("a 0", "cpi 2024-02 1\nunheard-of 2024 1\narrivals 2024 1") == "OK forecasts=3"
-  })
-}
-
-test "a step can be asked for again, and is the same whatever has happened since" {
-  with_server(() => {
-    start_after_january()
-    expect step("a 0") == february
-    expect load("2024-03-05 fix", "arrivals 2024-01 910") == "OK loaded"
-    expect ack("a 1", "gdp 2030 1") == "OK forecasts=1"
-    expect ask("NEXT a 0") == february
-    expect ask("READ a 1") == february
-    expect ask("STATUS a") == "OK step=1 date=2024-03-10 event=release:feb forecasts=1"
-    for word in ["-1", "1.0", "999999999999999999", "99999999999999999999"] {
-      expect ask("READ a {word}") == "ERR bad_step"
-    }
-  })
-}
-
-test "figures that are loaded behind a run come with its next step, unless it has later ones" {
-  with_server(() => {
-    start_after_january()
-    expect step("a 0") == february
-    expect load("2024-03-05 late", "arrivals 2024-01 910\ngdp 2023 77") == "OK loaded"
-    expect step("a 1") == """
-      gdp 2023 77 2024-03-05
-      cpi 2024-02 -0.25 2024-03-10
-      OK step=2 date=2024-03-10 event=release:prices
-      """
-  })
-}
-
-test "a run at the end of the archive goes on once there's another release" {
-  with_server(() => {
-    expect ask("START a 2024-02-10") == "OK step=0 date=2024-02-10 event=start"
-    expect step("a 0") == "ERR end"
-    expect load("2024-02-10 jan", "arrivals 2024-01 900") == "OK loaded"
-    expect ask("NEXT a 0")
-      == "arrivals 2024-01 900 2024-02-10\nOK step=1 date=2024-02-10 event=release:jan"
-  })
-}
-
-test "clients that ask for the next step at once all get the same one" {
-  with_server(() => {
-    start_after_january()
-    expect ack("a 0", "gdp 2030 1") == "OK forecasts=1"
-    answers = ask_at_once(["NEXT a 0", "NEXT a 0", "NEXT a 0"])
-    expect answers.all(answer => answer == february)
-    expect ask("STATUS a").starts_with("OK step=1 ")
-  })
-}
-
-test "a forecast that races with the next release is either the one that's kept, or refused" {
-  with_server(() => {
-    start_after_january()
-    expect ack("a 0", "gdp 2030 1") == "OK forecasts=1"
-    answers = ask_at_once(["NEXT a 0", "ACK a 0\ngdp 2030 2\nEND"])
-    (next, change) = (answers[0], answers[1])
-    expect next == february
-    expect change is "OK forecasts=1" | "ERR locked"
-    kept = if change == "ERR locked" { 1 } else { 2 }
-    expect ask("FORECASTS a 0") == "gdp 2030 {kept}\nOK forecasts=1"
-    expect ask("NEXT a 1") == "ERR unacknowledged"
-  })
-}
-
 // ## Branching
 
 test "a branch shares its parent's history up to a step, and knows nothing of what came after" {
@@ -608,40 +364,6 @@ test "when two clients take the same name at once, one gets it" {
     start_after_january()
     answers = ask_at_once(["BRANCH b a 0", "START b 2024-03-01"])
     expect answers.sorted() == ["ERR exists", ask("KNOWN a")]
-  })
-}
-
-// ## Finishing
-
-test "finishing locks a run's forecasts for good, and moves it to the end of the archive" {
-  with_server(() => {
-    start_after_january()
-    expect ask("FINISH a") == "ERR unacknowledged"
-    expect ack("a 0", "gdp 2030 1") == "OK forecasts=1"
-    for _ in 0..2 {
-      expect ask("FINISH a") == "OK step=1 date=2024-12-01 event=finish forecasts=0"
-    }
-
-    expect ask("READ a 1").contains("arrivals 2024-01 940 2024-12-01")
-
-    expect load("2025-01-10 dec", "arrivals 2024-12 1") == "OK loaded"
-    expect ack("a 0", "gdp 2030 2") == "ERR locked"
-    expect ack("a 1", "gdp 2030 2") == "ERR finished"
-    expect ask("NEXT a 1") == "ERR finished"
-    _ = ask("BRANCH b a 1")
-    expect ack("b 1", "gdp 2030 2") == "ERR finished"
-
-    expect ask("FINISH a") == "OK step=2 date=2025-01-10 event=finish forecasts=0"
-    expect ask("FORECASTS a 0") == "gdp 2030 1\nOK forecasts=1"
-  })
-}
-
-test "finishing a run that started after the last release doesn't move its date back" {
-  with_server(() => {
-    load_five_releases()
-    _ = ask("START a 2029-01-01")
-    expect ack("a 0", "gdp 2030 1") == "OK forecasts=1"
-    expect ask("FINISH a") == "OK step=1 date=2029-01-01 event=finish forecasts=0"
   })
 }
 

@@ -1,4 +1,4 @@
-// The releases and runs that scenes begin with. There are two sets of releases.
+// The releases and runs that scenes begin with.
 import server/scenarios
 import ./client { ack, ask, load, step }
 
@@ -71,6 +71,12 @@ pub fn grow_family() {
 }
 
 pub const family: List<Text> = ["a", "b", "c", "d"]
+
+// ## A file of any number of releases
+
+pub fn release_file(count: Size) -> Text {
+  List.filled_by(count, number => "LOAD 2024-02-10 r{number}\ncpi 2024-01 1\nEND\n").join("")
+}
 
 // ## Data folders from older versions
 
