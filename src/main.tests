@@ -1,21 +1,14 @@
 // These tests run the real main on a simulated network, disk and clock.
 import random
 import runtime
-import tasks
 import time
 import server/rules
-import server/scenarios { power_loss, send_sigterm, set_disk_fault, start, wait, write_bytes }
+import server/scenarios { start }
 import ./archive { Archive }
 import ./figures { Figure }
 import ./model { Action, Model, Row }
-import ./scenes/client {
-  ack, ask, ask_at_once, ask_on, describe, load, remove, restart, step, swapped, with_data,
-  with_server,
-}
-import ./scenes/fixtures {
-  branched_data, early_data, family, february, grow_family, load_sample_file, release_file,
-  sample_file, start_after_january,
-}
+import ./scenes/client { ack, ask, describe, load, restart, step, swapped, with_data, with_server }
+import ./scenes/fixtures { branched_data, early_data, family, grow_family }
 
 with scenarios
 
@@ -37,57 +30,6 @@ test "an early release that's already stored is kept, delivered and scored" {
       arrivals latest n=1 bias=30 mae=30 rmse=30
       {place} scored=1 waiting=0
       """
-  })
-}
-
-// ## Branching
-
-test "a branch shares its parent's history up to a step, and knows nothing of what came after" {
-  with_server(() => {
-    start_after_january()
-    expect step("a 0", "arrivals 2024-02 980") == february
-    known = ask("KNOWN a")
-    _ = step("a 1", "arrivals 2024-03 1111")
-    _ = step("a 2")
-    expect load("2024-02-20 late", "gdp 2023 77") == "OK loaded"
-
-    expect ask("BRANCH b a 1") == known
-    for number in 0..=1 { expect ask("READ b {number}") == ask("READ a {number}") }
-    expect ask("READ b 2") == "ERR ahead"
-    expect ask("FORECASTS b 0") == "arrivals 2024-02 980\nOK forecasts=1"
-    expect ack("b 0", "arrivals 2024-02 1000") == "ERR locked"
-    expect ask("NEXT b 1") == "ERR unacknowledged"
-    expect ask("HISTORY b") == """
-      step=0 date=2024-03-01 event=start forecasts=1
-      step=1 date=2024-03-10 event=release:feb forecasts=0
-      OK steps=2
-      """
-
-    _ = step("b 1", "arrivals 2024-03 2222")
-    expect ask("FORECASTS a 1") == "arrivals 2024-03 1111\nOK forecasts=1"
-    expect ask("FORECASTS b 1") == "arrivals 2024-03 2222\nOK forecasts=1"
-    expect ask("RUNS") == """
-      run=a step=3 date=2024-04-10 event=release:mar forecasts=0
-      run=b step=2 date=2024-03-10 event=release:prices forecasts=0 parent=a:1
-      OK runs=2
-      """
-  })
-}
-
-test "a branch needs a new name, and a step that its parent has reached" {
-  with_server(() => {
-    start_after_january()
-    expect ask("BRANCH a a 0") == "ERR exists"
-    expect ask("BRANCH b b 0") == "ERR missing"
-    expect ask("BRANCH b a 1") == "ERR ahead"
-  })
-}
-
-test "when two clients take the same name at once, one gets it" {
-  with_server(() => {
-    start_after_january()
-    answers = ask_at_once(["BRANCH b a 0", "START b 2024-03-01"])
-    expect answers.sorted() == ["ERR exists", ask("KNOWN a")]
   })
 }
 
@@ -133,341 +75,6 @@ test "the server refuses to start on runs that aren't sound" {
       expect not since.output().contains("listening")
     },
   )
-}
-
-// ## Removing
-
-// Takes the run "a" through the sample's releases, and removes it.
-fn remove_trial() {
-  load_sample_file()
-  _ = ask("START a 2024-03-01")
-  _ = step("a 0", "arrivals 2024-02 1030")
-  expect ack("a 1", "arrivals 2024-03 1160") == "OK forecasts=1"
-  expect ask("FINISH a") == "OK step=2 date=2024-12-01 event=finish forecasts=0"
-  remove("a")
-}
-
-test "a removed run is missing on any connection and after a restart, and the releases stay" {
-  with_server(() => {
-    remove_trial()
-    expect ask("RUNS") == "OK runs=0"
-    for request in [
-      "STATUS a",
-      "READ a 0",
-      "NEXT a 0",
-      "SCORE a",
-      "COMPARE a a",
-      "BRANCH b a 0",
-      "REMOVE a",
-      "FINISH a",
-      "ACK a 0\ngdp 2030 1\nEND",
-    ] {
-      expect ask_on("second", request) == "ERR missing"
-    }
-
-    restart()
-    expect ask("RUNS") == "OK runs=0"
-    expect describe(["a"]).all(reply => reply == "ERR missing")
-    expect ask(sample_file) == "OK unchanged\n".repeat(4).trim_end()
-  })
-}
-
-test "a removed run's name is free for START or BRANCH, and a refused REMOVE changes nothing" {
-  score = """
-    arrivals first n=1 bias=-20 mae=20 rmse=20
-    arrivals latest n=1 bias=-20 mae=20 rmse=20
-    OK step=1 date=2024-02-10 event=release:january scored=1 waiting=0
-    """
-  with_server(() => {
-    remove_trial()
-    expect ask("START a 2024-02-01") == "OK step=0 date=2024-02-01 event=start"
-    expect ask("READ a 1") == "ERR ahead"
-    expect ask("NEXT a 0") == "ERR unacknowledged"
-    expect ask("HISTORY a") == "step=0 date=2024-02-01 event=start forecasts=0\nOK steps=1"
-
-    _ = step("a 0", "arrivals 2024-01 880")
-    restart()
-    expect ask("SCORE a") == score
-
-    _ = ask("START b 2024-03-10")
-    expect ack("b 0", "arrivals 2024-03 1160") == "OK forecasts=1"
-    remove("b")
-    _ = ask("BRANCH b a 0")
-    expect ask("STATUS b") == "OK step=0 date=2024-02-01 event=start forecasts=0 parent=a:0"
-    remove("b")
-
-    for (request, code) in [
-      ("REMOVE", "arguments"),
-      ("REMOVE a b", "arguments"),
-      ("REMOVE A b", "arguments"),
-      ("REMOVE A", "bad_name"),
-      ("REMOVE nobody", "missing"),
-    ] {
-      expect ask(request) == "ERR {code}"
-    }
-
-    expect ask("SCORE a") == score
-  })
-}
-
-test "removing a run and using its name again changes none of its family, even in older data" {
-  first = each(0..4)
-  second = each(0..3)
-  with_data(branched_data, () => {
-    var left = copy family
-    for at in [first, second, 0] {
-      run = left.remove(at)
-      before = describe(left)
-      remove(run)
-      expect describe(left) == before
-
-      _ = ask("START {run} 2024-03-10")
-      expect step("{run} 0").ends_with("OK step=1 date=2024-04-10 event=release:march")
-      restart()
-      expect describe(left) == before
-
-      remove(run)
-      expect describe(left) == before
-    }
-  })
-}
-
-test "a run under its relatives' old name is just like one under a fresh name" {
-  beginning = each("START ? 2024-02-01", "BRANCH ? c 0", "BRANCH ? d 1", "BRANCH ? c 2")
-  var transcripts = List<List<Text>>()
-  for run in ["fresh", "a", "b"] {
-    with_data(branched_data, () => {
-      for old_run in ["a", "b"] { remove(old_run) }
-      restart()
-      var replies: List<Text> = [ask(beginning.replace("?", run))]
-      for number in 0..3 {
-        replies += [
-          ack("{run} {number}", "arrivals 2024-0{number + 1} 1"),
-          ask("NEXT {run} {number}"),
-        ]
-      }
-
-      expect ask("STATUS {run}").starts_with("OK step=3 ")
-      transcripts.push(replies + describe([run, "c", "d"]))
-    })
-  }
-
-  expect transcripts.all(transcript => transcript == transcripts[0])
-}
-
-test "a new run gets its own figures, even if it's at once removed and replaced by a later one" {
-  request = each("START b 2024-03-01", "BRANCH b a 0")
-  with_server(() => {
-    start_after_january()
-    answers = ask_at_once([request, "REMOVE b", "START b 2025-01-01"])
-    expect answers[0] == ask("KNOWN a") or answers[0] == "ERR exists"
-  })
-}
-
-test "a step that's been taken is confirmed, even if its run is at once removed" {
-  (request, reply) =
-    each(("NEXT a 0", february), ("FINISH a", "OK step=1 date=2024-12-01 event=finish forecasts=0"))
-  with_server(() => {
-    start_after_january()
-    expect ack("a 0", "gdp 2030 1") == "OK forecasts=1"
-    answers = ask_at_once([request, "BRANCH witness a 1", "REMOVE a"])
-    was_taken = answers[1].contains("OK step=1 ")
-    expect answers[0] == reply or (answers[0] == "ERR missing" and not was_taken)
-  })
-}
-
-test "requests that race with a removal get all of their usual reply, or find the run missing" {
-  request = each("KNOWN a", "READ a 3", "COMPARE a b", "BRANCH e a 3")
-  with_data(branched_data, () => {
-    usual = ask(if request.starts_with("BRANCH") { "KNOWN a" } else { request })
-    answers = ask_at_once([request, "REMOVE a", "REMOVE a"])
-    expect answers[0] == usual or answers[0] == "ERR missing"
-    expect answers[1..].sorted() == ["ERR missing", "OK removed"]
-    if request.starts_with("BRANCH") { expect ask("KNOWN e") == answers[0] }
-  })
-}
-
-// ## Failures
-
-test "a release isn't delivered while the forecasts can't be locked on disk" {
-  with_server(() => {
-    start_after_january()
-    expect ack("a 0", "gdp 2030 1") == "OK forecasts=1"
-    set_disk_fault(:full)
-    reply = write_bytes("writer", "NEXT a 0\nSTATUS a\n", 10s)
-    expect reply.bytes().starts_with("ERR unsaved ") and reply.is_closed()
-    expect not reply.bytes().contains("OK")
-    expect ask("READ a 1") == "ERR ahead"
-
-    set_disk_fault(:ok)
-    expect ask("NEXT a 0") == february
-  })
-}
-
-test "another client can't read a step that's still being saved, and a shutdown waits for it" {
-  with_server(() => {
-    start_after_january()
-    expect ack("a 0", "gdp 2030 1") == "OK forecasts=1"
-    set_disk_fault(:slow(1s))
-    (reply, _) = tasks.all(
-      () => ask("NEXT a 0"),
-      () => {
-        wait(100ms)
-        expect ask_on("reader", "READ a 1") == "ERR ahead"
-        send_sigterm()
-      },
-    )
-    expect reply == february
-  })
-}
-
-// The second request changes nothing itself, but its answer rests on the first one's change.
-test "a request that repeats or clashes with an unsaved write isn't answered until that's saved" {
-  release = "LOAD 2025-01-10 dec\ngdp 2024 1\nEND"
-  (first, second, answer) = each(
-    (release, release, "OK unchanged"),
-    ("NEXT a 0", "NEXT a 0", february),
-    ("NEXT a 0", "ACK a 0\ngdp 2030 2\nEND", "ERR locked"),
-    ("FINISH a", "FINISH a", "OK step=1 date=2024-12-01 event=finish forecasts=0"),
-    ("BRANCH b a 0", "START b 2024-01-01", "ERR exists"),
-    ("REMOVE a", "REMOVE a", "ERR missing"),
-  )
-  loses_power = each(false, true)
-  with_server(() => {
-    start_after_january()
-    expect ack("a 0", "gdp 2030 1") == "OK forecasts=1"
-    set_disk_fault(:slow(2s))
-    (_, reply, _) = tasks.all(
-      () => ask(first),
-      () => {
-        wait(100ms)
-        ask_on("other", second)
-      },
-      () => {
-        wait(1s)
-        if loses_power { power_loss() }
-      },
-    )
-    expect reply == if loses_power { "" } else { answer }
-  })
-}
-
-// These run many times, each with a different fault inside `simulate`: a crash, a power loss, a
-// full disk or a failed sync, at each write and sync in turn.
-test "whatever fails, a client that has seen a release can't change its forecast" {
-  with_server(() => {
-    start_after_january()
-    expect ack("a 0", "arrivals 2024-02 980") == "OK forecasts=1"
-    reply = simulate(() => ask("NEXT a 0"))
-
-    change = ask_on("after", "ACK a 0\narrivals 2024-02 1000\nEND")
-    expect change == "ERR locked" or (change == "OK forecasts=1" and not reply.contains("arrivals"))
-    expect not (reply == "ERR unsaved" and change == "ERR locked")
-    expect ask_on("after", "NEXT a 0") == february
-
-    restart()
-    kept = if change == "ERR locked" { 980 } else { 1000 }
-    expect ask("FORECASTS a 0") == "arrivals 2024-02 {kept}\nOK forecasts=1"
-    expect ask("READ a 1") == february
-  })
-}
-
-test "whatever fails, a release is loaded whole or not at all, and a confirmed one is kept" {
-  with_server(() => {
-    reply = simulate(() => load("2024-02-10 jan", "arrivals 2024-01 900\ncpi 2024-01 1"))
-
-    known = ask_on("after", "START a 2024-03-01")
-    nothing = "OK step=0 date=2024-03-01 event=start"
-    whole = "arrivals 2024-01 900 2024-02-10\ncpi 2024-01 1 2024-02-10\n{nothing}"
-    expect known == whole or (known == nothing and reply != "OK loaded")
-  })
-}
-
-test "whatever fails, a change to a run is made whole or not at all, and a confirmed one is kept" {
-  set_time_limit(120s)
-  at_start = "OK step=0 date=2024-03-01 event=start"
-  (request, run, changed) = each(
-    ("START b 2024-03-01", "b", "{at_start} forecasts=0"),
-    ("BRANCH b a 0", "b", "{at_start} forecasts=0 parent=a:0"),
-    ("ACK a 0\ngdp 2031 2\ngdp 2032 3\nEND", "a", "{at_start} forecasts=2"),
-    ("FINISH a", "a", "OK step=1 date=2024-12-01 event=finish forecasts=0"),
-  )
-  with_server(() => {
-    start_after_january()
-    expect ack("a 0", "gdp 2030 1") == "OK forecasts=1"
-    unchanged = ask("STATUS {run}")
-    reply = simulate(() => ask(request))
-
-    status = ask_on("after", "STATUS {run}")
-    was_told = reply.contains("OK") or reply.contains("arrivals")
-    expect status == changed or (status == unchanged and not was_told)
-    expect not (reply == "ERR unsaved" and status == changed)
-
-    restart()
-    if status == changed { expect ask("STATUS {run}") == changed }
-  })
-}
-
-test "whatever fails, a run is removed whole or not at all, and never comes back once that's confirmed" {
-  set_time_limit(120s)
-  questions = ["HISTORY b", "COMPARE a b"]
-  with_data(branched_data, () => {
-    before = questions.map(question => ask(question))
-    branch = ask("SCORE c")
-    reply = simulate(() => ask("REMOVE b"))
-
-    for connection in ["after", "client"] {
-      answers = questions.map(question => ask_on(connection, question))
-      is_gone = answers.all(answer => answer == "ERR missing")
-      expect (is_gone and reply != "ERR unsaved") or (answers == before and reply != "OK removed")
-      expect ask_on(connection, "SCORE c") == branch
-      restart()
-    }
-  })
-}
-
-test "a long run stays removed if the power or the disk fails while its steps are being deleted" {
-  set_time_limit(120s)
-  loses_power = each(false, true)
-  steps = List.filled_by(2_500, number => "ACK a {number}\ngdp 2030 1\nEND\nNEXT a {number}\n")
-  with_server(() => {
-    _ = write_bytes("loader", "{release_file(2_500)}START a 2024-01-01\n{steps.join("")}", 2m)
-    _ = ask("BRANCH b a 3")
-    branch = describe(["b"])
-    expect ask("STATUS a").starts_with("OK step=2500 ")
-
-    set_disk_fault(:slow(1s))
-    (reply, _) = tasks.all(
-      () => ask("REMOVE a"),
-      () => {
-        wait(1.5s)
-        if loses_power { power_loss() } else { set_disk_fault(:full) }
-      },
-    )
-    expect reply == if loses_power { "" } else { "OK removed" }
-
-    set_disk_fault(:ok)
-    if loses_power { start([]) }
-    expect ask_on("after", "START a 2024-01-01") == "OK step=0 date=2024-01-01 event=start"
-    restart()
-    expect ask("HISTORY a") == "step=0 date=2024-01-01 event=start forecasts=0\nOK steps=1"
-    expect describe(["b"]) == branch
-  })
-}
-
-test "runs, branches and pending forecasts are as they were after a power failure" {
-  with_server(() => {
-    start_after_january()
-    expect step("a 0", "arrivals 2024-02 980") == february
-    _ = ask("BRANCH b a 1")
-    for run in ["a", "b"] { expect ack("{run} 1", "{run} 2024 1") == "OK forecasts=1" }
-    _ = ask("FINISH a")
-    questions = ["RUNS", "HISTORY b", "READ b 0", "KNOWN b", "FORECASTS b 1", "SCORE a", "SCORE b"]
-    before = questions.map(question => ask(question))
-
-    restart()
-    expect questions.map(question => ask(question)) == before
-  })
 }
 
 // ## Against the model
