@@ -9,7 +9,7 @@ import ./scenes/fixtures { branched_data, early_data, family, grow_family }
 
 with scenarios
 
-// ## Loading
+// ## Older data
 
 test "an early release that's already stored is kept, delivered and scored" {
   with_data(early_data, () => {
@@ -30,8 +30,6 @@ test "an early release that's already stored is kept, delivered and scored" {
   })
 }
 
-// ## A family of runs
-
 test "runs and branches in older data are the same as new ones" {
   var replies = List<Text>()
   with_server(() => {
@@ -41,6 +39,8 @@ test "runs and branches in older data are the same as new ones" {
 
   with_data(branched_data, () => { expect describe(family) == replies })
 }
+
+// ## Damaged data
 
 // Saves a run that has had a release which isn't stored.
 fn save_unsound_run() {

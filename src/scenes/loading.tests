@@ -63,6 +63,14 @@ test "a release with a mistyped year is refused whole, and the connection carrie
   })
 }
 
+test "the early row that's named is the first in order of series and period" {
+  rows = "gdp 2025 1\ncpi 2024-Q2 1\ncpi 2024-04 1\narrivals 2024-02 1"
+  with_server(() => {
+    expect write_bytes("client", "LOAD 2024-03-10 x\n{rows}\nEND\n", 10s).bytes().utf8_lossy()
+      == "ERR early a period begins after the release's date: cpi 2024-04\n"
+  })
+}
+
 test "a period may begin on its release's date, and not the day after" {
   (period, eve, first_day) = each(
     ("2024", "2023-12-31", "2024-01-01"),

@@ -127,6 +127,24 @@ test "a run under its relatives' old name is just like one under a fresh name" {
   expect transcripts.all(transcript => transcript == transcripts[0])
 }
 
+test "parent= keeps the name that the parent had, even if two runs then name each other" {
+  with_server(() => {
+    load_sample_file()
+    _ = ask("START a 2024-03-01")
+    _ = step("a 0", "arrivals 2024-02 1030")
+    _ = ask("BRANCH b a 1")
+    remove("a")
+    _ = ask("BRANCH a b 1")
+    expect ask("RUNS") == """
+      run=a step=1 date=2024-03-10 event=release:february forecasts=0 parent=b:1
+      run=b step=1 date=2024-03-10 event=release:february forecasts=0 parent=a:1
+      OK runs=2
+      """
+    expect ask("FORECASTS a 0") == "arrivals 2024-02 1030\nOK forecasts=1"
+    expect ask("COMPARE a b") == "OK scored=0 waiting=0"
+  })
+}
+
 // ## Races
 
 test "a new run gets its own figures, even if it's at once removed and replaced by a later one" {

@@ -208,6 +208,32 @@ test "a comparison leaves out a release that only one run has, even the run that
   })
 }
 
+test "two finished runs are compared on a later revision only once both have taken it in" {
+  with_server(() => {
+    load_sample_file()
+    for (run, value) in [("p", 1030), ("q", 990)] {
+      _ = ask("START {run} 2024-03-01")
+      expect ack("{run} 0", "arrivals 2024-02 {value}") == "OK forecasts=1"
+      _ = ask("FINISH {run}")
+    }
+
+    expect load("2025-01-15 rebase", "arrivals 2024-02 980") == "OK loaded"
+    _ = ask("FINISH p")
+    expect ask("COMPARE p q") == """
+      arrivals month h=-1 first n=1 bias=30,-10 mae=30,10 rmse=30,10 closer=0,1
+      arrivals month h=-1 final n=1 bias=-10,-50 mae=10,50 rmse=10,50 closer=1,0
+      OK scored=1 waiting=0
+      """
+
+    _ = ask("FINISH q")
+    expect ask("COMPARE p q") == """
+      arrivals month h=-1 first n=1 bias=30,-10 mae=30,10 rmse=30,10 closer=0,1
+      arrivals month h=-1 final n=1 bias=50,10 mae=50,10 rmse=50,10 closer=0,1
+      OK scored=1 waiting=0
+      """
+  })
+}
+
 test "a comparison that races with writes sees each of them whole or not at all" {
   with_server(() => {
     branch_sample_run()

@@ -30,6 +30,25 @@ test "a run starts with the latest figures that had been published by the end of
   })
 }
 
+// A sixteenth of the first release stands, a little more of the second, and none of the third.
+test "a run starts with what stands of each release, whether that's all, little or none of it" {
+  names = List.filled_by(32, number => "s{number.zero_pad(2)}")
+  with_server(() => {
+    for (day, first) in [(1, 0), (2, 2), (3, 4), (4, 4), (5, 4)] {
+      rows = names[first..].map(name => "{name} 2023 {day}")
+      expect load("2024-01-0{day} vintage", rows.join("\n")) == "OK loaded"
+    }
+
+    for (run, day) in [("a", 5), ("b", 4)] {
+      rows = names[..2].map(name => "{name} 2023 1 2024-01-01\n")
+        + names[2..4].map(name => "{name} 2023 2 2024-01-02\n")
+        + names[4..].map(name => "{name} 2023 {day} 2024-01-0{day}\n")
+      expect ask("START {run} 2024-01-0{day}")
+        == "{rows.join("")}OK step=0 date=2024-01-0{day} event=start"
+    }
+  })
+}
+
 test "what a run knows isn't changed by a later load, or by starting it again" {
   with_server(() => {
     load_five_releases()
