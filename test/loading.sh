@@ -1,28 +1,19 @@
 #!/bin/bash
 # Loads files into the built server, with the command that README.md warns against and with the
-# function that it shows. The test runner sets PROGRAM and PORT.
-set -e
-project=$(dirname "$0")/..
+# function that it shows.
+source "$(dirname "$0")/harness.bash"
 island=$project/samples/island.txt
 eval "$(sed -n "/^load_releases() (/,/^)/{s/7400/$PORT/;p;}" "$project/README.md")"
 
-fail() { echo "failed: $1"; exit 1; }
-count_dropped() { grep -c 'any later requests were dropped' log || true; }
+dropped='any later requests were dropped'
+count_dropped() { grep -c "$dropped" log || true; }
 
-"$PROGRAM" --port "$PORT" --data data > output 2> log &
-trap "kill $!" EXIT
-for _ in $(seq 200); do
-  grep -q listening output && break
-  sleep 0.1
-done
+start_server
 
 # This has left long before its thousand releases could be saved.
 printf 'LOAD 2025-01-10 r%s\ngdp 2024 1\nEND\n' $(seq 5000) > long.txt
 head -n 3000 long.txt > "/dev/tcp/127.0.0.1/$PORT"
-for _ in $(seq 200); do
-  [ "$(count_dropped)" = 0 ] || break
-  sleep 0.1
-done
+wait_for "$dropped" log
 [ "$(count_dropped)" = 1 ] || fail 'logging the dropped requests'
 
 load_releases "$island" || fail 'loading the sample'
