@@ -1,72 +1,64 @@
 // Runs the built server on the largest requests, with many clients at once, with its memory full,
 // on long runs and on one trial after another.
-import net
-import settings
 import tasks
 import time
-import server/listener
-import ./harness { ask, best_time, check, rows, with_server }
+import ./harness { check, Client, connect, rows, with_server }
 
 const release_count = 30
 const release_size = 10_000
 const forecast_count = 1_000
 const client_count = 20
 
-fn load_all(port: net.Port) {
-  socket = net.connect("127.0.0.1", port)
-  var connection = listener.wrap_outgoing(socket.id(), 2m)
+fn load_all() {
+  var client = connect()
   for year in 2000..2000 + release_count {
     request = "LOAD {year + 1}-01-15 annual\n{rows(release_size, year, "-1000000000000")}"
-    check(ask(edit connection, request) == ["OK loaded"], "loading {year}")
+    check(client.ask(request) == ["OK loaded"], "loading {year}")
   }
 
-  everything = ask(edit connection, "START late 2100-01-01")
+  everything = client.ask("START late 2100-01-01")
   check(everything.size == release_count * release_size + 1, "starting after every release")
 }
 
 // Forecasts the first five years with the largest possible error.
-fn replay(port: net.Port, run: Str) {
-  socket = net.connect("127.0.0.1", port)
-  var connection = listener.wrap_outgoing(socket.id(), 2m)
-  check(ask(edit connection, "START {run} 2000-06-01").size == 1, "starting")
+fn replay(run: Str) {
+  var client = connect()
+  check(client.ask("START {run} 2000-06-01").size == 1, "starting")
   for step in 0..5 {
     request = "ACK {run} {step}\n{rows(forecast_count, 2000 + step, "1000000000000")}"
-    check(ask(edit connection, request) == ["OK forecasts={forecast_count}"], "acknowledging")
-    check(ask(edit connection, "NEXT {run} {step}").size == release_size + 1, "stepping")
+    check(client.ask(request) == ["OK forecasts={forecast_count}"], "acknowledging")
+    check(client.ask("NEXT {run} {step}").size == release_size + 1, "stepping")
   }
 
-  score = ask(edit connection, "SCORE {run}")
+  score = client.ask("SCORE {run}")
   measures = "n=5 bias=2000000000000 mae=2000000000000 rmse=2000000000000"
   check(score.count(line => line.ends_with(measures)) == 2 * forecast_count, "scoring")
 
-  horizons = ask(edit connection, "HORIZONS {run}")
+  horizons = client.ask("HORIZONS {run}")
   check(horizons.count(line => line.ends_with(measures)) == 2 * forecast_count, "HORIZONS")
-  errors = ask(edit connection, "ERRORS {run} {"0".repeat(64)}")
+  errors = client.ask("ERRORS {run} {"0".repeat(64)}")
   check(errors.count(line => line.ends_with("=2000000000000 latest=2000000000000")) == 5, "ERRORS")
 }
 
-fn check_largest_comparison(port: net.Port) {
-  socket = net.connect("127.0.0.1", port)
-  var connection = listener.wrap_outgoing(socket.id(), 2m)
+fn check_largest_comparison() {
+  var client = connect()
   both = "2000000000000,2000000000000"
   measures = "n=5 bias={both} mae={both} rmse={both} closer=0,0"
-  reply = ask(edit connection, "COMPARE run-0 run-1")
+  reply = client.ask("COMPARE run-0 run-1")
   check(reply.count(line => line.ends_with(measures)) == 2 * forecast_count, "COMPARE")
 }
 
-fn check_too_long(port: net.Port, request: Str) {
-  socket = net.connect("127.0.0.1", port)
-  var connection = listener.wrap_outgoing(socket.id(), 2m)
-  check(ask(edit connection, request)[0].starts_with("ERR long "), "one row too many")
+fn check_too_long(request: Str) {
+  var client = connect()
+  check(client.ask(request)[0].starts_with("ERR long "), "one row too many")
 }
 
 // Takes steps until the server has no memory for more, and then reads the run in every way.
-fn check_reads_when_full(port: net.Port) {
-  last = fill_with_forecasts(port)
+fn check_reads_when_full() {
+  last = fill_with_forecasts()
   check(last > 1_000, "filling the memory")
 
-  socket = net.connect("127.0.0.1", port)
-  var connection = listener.wrap_outgoing(socket.id(), 2m)
+  var client = connect()
   for request in [
     "STATUS a",
     "RUNS",
@@ -79,16 +71,15 @@ fn check_reads_when_full(port: net.Port) {
     "ERRORS a {"0".repeat(64)}",
     "COMPARE a b",
   ] {
-    check(ask(edit connection, request).any(line => line.starts_with("OK ")), request)
+    check(client.ask(request).any(line => line.starts_with("OK ")), request)
   }
 }
 
 // Returns the step at which a write was refused.
-fn fill_with_forecasts(port: net.Port) -> Int {
-  socket = net.connect("127.0.0.1", port)
-  var connection = listener.wrap_outgoing(socket.id(), 2m)
-  for run in ["a", "b"] { _ = ask(edit connection, "START {run} 1000-06-01") }
-  _ = ask(edit connection, "ACK b 0\n{rows(forecast_count, 1000, "3")}")
+fn fill_with_forecasts() -> Int {
+  var client = connect()
+  for run in ["a", "b"] { _ = client.ask("START {run} 1000-06-01") }
+  _ = client.ask("ACK b 0\n{rows(forecast_count, 1000, "3")}")
   for step in 0..8_000 {
     year = 1000 + step
     requests: List<Text> = [
@@ -97,7 +88,7 @@ fn fill_with_forecasts(port: net.Port) -> Int {
       "NEXT a {step}",
     ]
     for request in requests {
-      if ask(edit connection, request)[0].starts_with("ERR unsaved ") { return step }
+      if client.ask(request)[0].starts_with("ERR unsaved ") { return step }
     }
   }
 
@@ -105,21 +96,20 @@ fn fill_with_forecasts(port: net.Port) -> Int {
 }
 
 // The forecasts that are pending at a long run's last step don't slow the reading of the others.
-fn check_long_run(port: net.Port) {
-  socket = net.connect("127.0.0.1", port)
-  var connection = listener.wrap_outgoing(socket.id(), 2m)
-  _ = ask(edit connection, "START a 2000-06-01")
+fn check_long_run() {
+  var client = connect()
+  _ = client.ask("START a 2000-06-01")
   for step in 0..20_000 {
-    _ = ask(edit connection, "LOAD 2001-01-15 r{step}\ncpi 2000 1\nEND")
-    _ = ask(edit connection, "ACK a {step}\n{rows(1, 2030, "1")}")
-    _ = ask(edit connection, "NEXT a {step}")
+    _ = client.ask("LOAD 2001-01-15 r{step}\ncpi 2000 1\nEND")
+    _ = client.ask("ACK a {step}\n{rows(1, 2030, "1")}")
+    _ = client.ask("NEXT a {step}")
   }
 
-  history_before = best_time(edit connection, "HISTORY a", "OK steps=20001")
-  score_before = best_time(edit connection, "SCORE a", "scored=0 waiting=20000")
-  _ = ask(edit connection, "ACK a 20000\n{rows(forecast_count, 2030, "1")}")
-  history = best_time(edit connection, "HISTORY a", "OK steps=20001")
-  score = best_time(edit connection, "SCORE a", "scored=0 waiting=21000")
+  history_before = client.best_time("HISTORY a", "OK steps=20001")
+  score_before = client.best_time("SCORE a", "scored=0 waiting=20000")
+  _ = client.ask("ACK a 20000\n{rows(forecast_count, 2030, "1")}")
+  history = client.best_time("HISTORY a", "OK steps=20001")
+  score = client.best_time("SCORE a", "scored=0 waiting=21000")
 
   // The margin is for a busy machine.
   check(history < history_before * 3 + 20ms, "HISTORY went from {history_before} to {history}")
@@ -127,100 +117,94 @@ fn check_long_run(port: net.Port) {
 }
 
 // Two runs forecast the next ten days, on each of 5,001 days.
-fn check_daily_runs(port: net.Port) {
-  socket = net.connect("127.0.0.1", port)
-  var connection = listener.wrap_outgoing(socket.id(), 2m)
-  dates = load_days(edit connection, 5_000, ahead: 10)
+fn check_daily_runs() {
+  var client = connect()
+  dates = load_days(edit client, 5_000, ahead: 10)
   for (run, value) in [("v", 2), ("w", 4)] {
-    _ = ask(edit connection, "START {run} {dates[0]}")
+    _ = client.ask("START {run} {dates[0]}")
     for step in 0..=5_000 {
       forecasts = dates[step + 1..step + 11].map(date => "fx {date} {value}\n").join("")
-      _ = ask(edit connection, "ACK {run} {step}\n{forecasts}END")
-      if step < 5_000 { _ = ask(edit connection, "NEXT {run} {step}") }
+      _ = client.ask("ACK {run} {step}\n{forecasts}END")
+      if step < 5_000 { _ = client.ask("NEXT {run} {step}") }
     }
   }
 
   nearest = "fx day h=1 first n=5000 bias=1,3 mae=1,3 rmse=1,3 closer=5000,0"
-  check(ask(edit connection, "COMPARE v w")[0] == nearest, "comparing the daily runs")
+  check(client.ask("COMPARE v w")[0] == nearest, "comparing the daily runs")
   for (request, ending) in [
     ("HORIZONS v", "OK scored=49955 waiting=55 superseded=0"),
     ("ERRORS v fx", "OK scored=49955 waiting=55 superseded=0"),
     ("COMPARE v w", "OK scored=49955 waiting=55"),
   ] {
-    taken = best_time(edit connection, request, ending)
+    taken = client.best_time(request, ending)
     check(taken < 1s, "{request} took {taken}")
   }
 }
 
 // Removing a run takes some memory for each step, but a long one can go even when there's none
 // left.
-fn check_removal_when_full(port: net.Port) {
-  socket = net.connect("127.0.0.1", port)
-  var connection = listener.wrap_outgoing(socket.id(), 2m)
+fn check_removal_when_full() {
+  var client = connect()
   run = "r".repeat(64)
-  _ = ask(edit connection, "START {run} 9000-06-01")
+  _ = client.ask("START {run} 9000-06-01")
   for step in 0..10_000 {
-    _ = ask(edit connection, "LOAD 9001-01-15 r{step}\ncpi 2000 1\nEND")
-    _ = ask(edit connection, "ACK {run} {step}\n{rows(3, 9999, "1")}")
-    check(ask(edit connection, "NEXT {run} {step}").size == 2, "stepping")
+    _ = client.ask("LOAD 9001-01-15 r{step}\ncpi 2000 1\nEND")
+    _ = client.ask("ACK {run} {step}\n{rows(3, 9999, "1")}")
+    check(client.ask("NEXT {run} {step}").size == 2, "stepping")
   }
 
-  _ = ask(edit connection, "ACK {run} 10000\n{rows(forecast_count, 9999, "1")}")
-  _ = ask(edit connection, "BRANCH twig {run} 0")
-  _ = fill_with_forecasts(port)
-  check(ask(edit connection, "REMOVE twig") == ["OK removed"], "removing a branch with memory full")
-  check(ask(edit connection, "REMOVE {run}") == ["OK removed"], "removing with memory full")
-  check(ask(edit connection, "START {run} 1000-01-01")[0].starts_with("OK "), "using its room")
+  _ = client.ask("ACK {run} 10000\n{rows(forecast_count, 9999, "1")}")
+  _ = client.ask("BRANCH twig {run} 0")
+  _ = fill_with_forecasts()
+  check(client.ask("REMOVE twig") == ["OK removed"], "removing a branch with memory full")
+  check(client.ask("REMOVE {run}") == ["OK removed"], "removing with memory full")
+  check(client.ask("START {run} 1000-01-01")[0].starts_with("OK "), "using its room")
 }
 
 // Fifty runs of 50,000 forecasts take their turns, on a server that has room for about five.
-fn check_trials(port: net.Port) {
-  socket = net.connect("127.0.0.1", port)
-  var connection = listener.wrap_outgoing(socket.id(), 2m)
-  dates = load_days(edit connection, 200, ahead: 250)
+fn check_trials() {
+  var client = connect()
+  dates = load_days(edit client, 200, ahead: 250)
   for trial in 1..=50 {
-    _ = ask(edit connection, "START t{trial} {dates[0]}")
+    _ = client.ask("START t{trial} {dates[0]}")
     for step in 0..200 {
       forecasts = dates[step + 1..step + 251].map(date => "fx {date} 2\n").join("")
-      reply = ask(edit connection, "ACK t{trial} {step}\n{forecasts}END")
+      reply = client.ask("ACK t{trial} {step}\n{forecasts}END")
       check(reply == ["OK forecasts=250"], "acknowledging in trial {trial}")
-      check(ask(edit connection, "NEXT t{trial} {step}").size == 2, "stepping in trial {trial}")
+      check(client.ask("NEXT t{trial} {step}").size == 2, "stepping in trial {trial}")
     }
 
     began = Clock.monotonic()
-    check(ask(edit connection, "REMOVE t{trial}") == ["OK removed"], "removing trial {trial}")
+    check(client.ask("REMOVE t{trial}") == ["OK removed"], "removing trial {trial}")
     taken = Clock.monotonic() - began
     check(taken < 1s, "REMOVE took {taken}")
   }
 
-  check(ask(edit connection, "RUNS") == ["OK runs=0"], "RUNS after the trials")
+  check(client.ask("RUNS") == ["OK runs=0"], "RUNS after the trials")
 }
 
 // Loads a figure on each of `count` days from 2010-01-01. Returns the dates from the day before the
 // first, until `ahead` days after the last.
-fn load_days(edit connection: listener.Connection, count: Size, ahead: Size) -> List<time.Date> {
+fn load_days(edit client: Client, count: Size, ahead: Size) -> List<time.Date> {
   first = time.Date { year: 2009, month: 12, day: 31 }.day_number()
   dates = List.filled_by(1 + count + ahead, at => time.Date.from_day_number(first + at))
-  for date in dates[1..count + 1] {
-    _ = ask(edit connection, "LOAD {date} daily\nfx {date} 1\nEND")
-  }
+  for date in dates[1..count + 1] { _ = client.ask("LOAD {date} daily\nfx {date} 1\nEND") }
 
   dates
 }
 
 fn main() {
-  port = settings.port("PORT") else panic("PORT isn't set")
-  with_server(port, "largest", "2G", () => {
-    load_all(port)
-    _ = tasks.map_index(client_count, index => replay(port, "run-{index}"))
-    check_largest_comparison(port)
-    check_too_long(port, "LOAD 2050-01-01 big\n{rows(release_size + 1, 2049, "1")}")
-    check_too_long(port, "ACK run-0 5\n{rows(forecast_count + 1, 2049, "1")}")
+  with_server("largest", "2G", () => {
+    load_all()
+    _ = tasks.map_index(client_count, index => replay("run-{index}"))
+    check_largest_comparison()
+    check_too_long("LOAD 2050-01-01 big\n{rows(release_size + 1, 2049, "1")}")
+    check_too_long("ACK run-0 5\n{rows(forecast_count + 1, 2049, "1")}")
   })
 
-  with_server(port, "full", "256M", () => check_reads_when_full(port))
-  with_server(port, "long", "2G", () => check_long_run(port))
-  with_server(port, "daily", "2G", () => check_daily_runs(port))
-  with_server(port, "removal", "32M", () => check_removal_when_full(port))
-  with_server(port, "trials", "32M", () => check_trials(port))
+  with_server("full", "256M", () => check_reads_when_full())
+  with_server("long", "2G", () => check_long_run())
+  with_server("daily", "2G", () => check_daily_runs())
+  with_server("removal", "32M", () => check_removal_when_full())
+  with_server("trials", "32M", () => check_trials())
 }

@@ -1,45 +1,40 @@
 // Runs the built server with its memory full.
-import net
-import settings
 import tasks
-import server/listener
 import ./harness {
-  ask, ask_anew, check, days_after, fill_memory, load, ones, remove_all, rows, with_server,
+  ask_anew, check, connect, days_after, fill_memory, ones, remove_all, rows, with_server,
 }
 
 // A client that has paused in a reply doesn't hold on to the room of runs that are removed
 // meanwhile.
-fn check_room_during_pause(port: net.Port) {
-  socket = net.connect("127.0.0.1", port)
-  var connection = listener.wrap_outgoing(socket.id(), 2m)
+fn check_room_during_pause() {
+  var client = connect()
   for day in 0..200 {
     date = days_after("2010-01-01", day)
-    load(edit connection, "{date} daily", ones(500, "{date}"))
+    client.load("{date} daily", ones(500, "{date}"))
   }
 
-  _ = ask(edit connection, "START a 2020-01-01")
-  fillers = fill_memory(port)
-  connection.send("READ a 0\n")
-  _ = connection.read_line(1_000)
+  _ = client.ask("START a 2020-01-01")
+  fillers = fill_memory()
+  client.send("READ a 0")
+  _ = client.read_line()
 
-  remove_all(port, fillers)
-  check(fill_memory(port).size > fillers.size / 2, "using the room of removed runs")
-  check(ask(edit connection, "").size == 100_000, "reading the rest of the reply")
+  remove_all(fillers)
+  check(fill_memory().size > fillers.size / 2, "using the room of removed runs")
+  check(client.ask("").size == 100_000, "reading the rest of the reply")
 }
 
 // The run `a` has a release of 10,000 figures, and 50,000 forecasts.
-fn take_long_run(port: net.Port) {
-  socket = net.connect("127.0.0.1", port)
-  var connection = listener.wrap_outgoing(socket.id(), 2m)
-  load(edit connection, "2009-12-31 wide", ones(10_000, "2009"))
+fn take_long_run() {
+  var client = connect()
+  client.load("2009-12-31 wide", ones(10_000, "2009"))
   dates = List.filled_by(450, day => days_after("2010-01-01", day))
-  for date in dates[..200] { load(edit connection, "{date} daily", ["fx {date} 1"]) }
+  for date in dates[..200] { client.load("{date} daily", ["fx {date} 1"]) }
 
-  _ = ask(edit connection, "START a 2009-12-31")
+  _ = client.ask("START a 2009-12-31")
   for step in 0..200 {
     forecasts = dates[step..step + 250].map(date => "fx {date} 2\n").join("")
-    _ = ask(edit connection, "ACK a {step}\n{forecasts}END")
-    _ = ask(edit connection, "NEXT a {step}")
+    _ = client.ask("ACK a {step}\n{forecasts}END")
+    _ = client.ask("NEXT a {step}")
   }
 }
 
@@ -53,11 +48,11 @@ fn is_unsaved(line: Str) -> Bool {
   line.starts_with("ERR unsaved ") and line.contains("emoving runs")
 }
 
-fn check_requests_when_full(port: net.Port) {
-  take_long_run(port)
-  fillers = fill_memory(port)
+fn check_requests_when_full() {
+  take_long_run()
+  fillers = fill_memory()
   for (request, count) in [("KNOWN a", 10_200), ("READ a 0", 10_000), ("ERRORS a fx", 20_100)] {
-    reply = ask_anew(port, request)
+    reply = ask_anew(request)
     ending = reply[reply.size - 1]
     check(
       is_out_of_memory(ending) or (reply.size == count + 1 and ending.starts_with("OK ")),
@@ -65,49 +60,49 @@ fn check_requests_when_full(port: net.Port) {
     )
   }
 
-  refusal = ask_anew(port, "LOAD 2011-01-01 wide\n{ones(10_000, "2010").join("\n")}\nEND")[0]
+  refusal = ask_anew("LOAD 2011-01-01 wide\n{ones(10_000, "2010").join("\n")}\nEND")[0]
   check(is_unsaved(refusal) or is_out_of_memory(refusal), refusal)
-  check(ask_anew(port, "SCORE a")[2].ends_with("scored=20100 waiting=29900"), "SCORE")
+  check(ask_anew("SCORE a")[2].ends_with("scored=20100 waiting=29900"), "SCORE")
 
-  remove_all(port, fillers)
-  errors = ask_anew(port, "ERRORS a fx")
+  remove_all(fillers)
+  errors = ask_anew("ERRORS a fx")
   check(errors[20_100..] == ["OK scored=20100 waiting=29900 superseded=0"], "ERRORS with room")
 }
 
 // Sends a request in two halves with a STATUS behind it, and is slow to read. Returns every line
 // that arrives before the server closes the connection.
-fn ask_slowly(port: net.Port, request: Str) -> List<Text> {
-  socket = net.connect("127.0.0.1", port)
+fn ask_slowly(request: Str) -> List<Text> {
+  client = connect()
   text = "{request}\nSTATUS nobody\n"
   for half in [text[..request.size / 2], text[request.size / 2..]] {
-    socket.add(half)
+    client.socket.add(half)
     _ = tasks.sleep(200ms)
   }
 
-  Net.shutdown(socket)
+  Net.shutdown(client.socket)
   var received = List<u8>()
-  while socket.next() is some(bytes) { received.extend(bytes) }
+  while client.socket.next() is some(bytes) { received.extend(bytes) }
 
   received.utf8_lossy().lines().map(line => copy line)
 }
 
 // Each request gets its whole reply, or some whole rows of it and then a last line that says why
 // not.
-fn check_every_large_request(port: net.Port) {
+fn check_every_large_request() {
   // These fit a release at a time, so a reply runs out of memory with many rows still to be read.
   for day in 0..30 {
     date = days_after("2009-01-01", day)
-    _ = ask_anew(port, "LOAD {date} daily\n{ones(200, "{date}").join("\n")}\nEND")
+    _ = ask_anew("LOAD {date} daily\n{ones(200, "{date}").join("\n")}\nEND")
   }
 
-  take_long_run(port)
+  take_long_run()
   for run in ["b", "c"] {
     for request in [
       "START {run} 2008-01-01",
       "ACK {run} 0\n{ones(1_000, "2009").join("\n")}\nEND",
       "FINISH {run}",
     ] {
-      _ = ask_anew(port, request)
+      _ = ask_anew(request)
     }
   }
 
@@ -115,17 +110,16 @@ fn check_every_large_request(port: net.Port) {
     "KNOWN a", "READ b 1", "NEXT b 0", "FORECASTS b 0", "SCORE b", "HORIZONS a", "ERRORS a fx",
     "COMPARE b c", "HISTORY a",
   ]
-  var cases: List<(Text, List<Text>)> =
-    reads.map(request => (copy request, ask_anew(port, request)))
-  cases.push(("START d 2009-12-31", ask_anew(port, "READ a 0")))
-  cases.push(("BRANCH e a 0", ask_anew(port, "READ a 0")))
+  var cases: List<(Text, List<Text>)> = reads.map(request => (copy request, ask_anew(request)))
+  cases.push(("START d 2009-12-31", ask_anew("READ a 0")))
+  cases.push(("BRANCH e a 0", ask_anew("READ a 0")))
   cases.push(("ACK a 200\n{rows(1_000, 2030, "1")}", ["OK forecasts=1000"]))
   cases.push(("LOAD 2011-01-01 wide\n{rows(10_000, 2010, "1")}", ["OK loaded"]))
 
   // This leaves room to save a run, though not to send its figures.
-  remove_all(port, fill_memory(port)[..5])
+  remove_all(fill_memory()[..5])
   for (request, whole) in cases {
-    var reply = ask_slowly(port, request)
+    var reply = ask_slowly(request)
     ending = reply.pop() else ""
     if is_out_of_memory(ending) {
       check(reply.size < whole.size and whole.starts_with(reply), "the rows before {ending}")
@@ -138,25 +132,20 @@ fn check_every_large_request(port: net.Port) {
 }
 
 // Under 32 MB, the server has room for two connections.
-fn check_too_many_clients(port: net.Port) {
-  sockets = List.filled_by(2, _ => net.connect("127.0.0.1", port))
-  for socket in sockets {
-    var connection = listener.wrap_outgoing(socket.id(), 2m)
-    check(ask(edit connection, "STATUS b")[0].starts_with("OK "), "STATUS")
+fn check_too_many_clients() {
+  var clients = List.filled_by(2, _ => connect())
+  for edit client in clients {
+    check(client.ask("STATUS b")[0].starts_with("OK "), "STATUS")
   }
 
-  check(
-    ask_anew(port, "STATUS b")[0].starts_with("ERR full "),
-    "a third client isn't told of memory",
-  )
+  check(ask_anew("STATUS b")[0].starts_with("ERR full "), "a third client isn't told of memory")
 }
 
 fn main() {
-  port = settings.port("PORT") else panic("PORT isn't set")
-  with_server(port, "pause", "64M", () => check_room_during_pause(port))
-  with_server(port, "requests", "128M", () => check_requests_when_full(port))
-  with_server(port, "every-request", "32M", () => {
-    check_every_large_request(port)
-    check_too_many_clients(port)
+  with_server("pause", "64M", () => check_room_during_pause())
+  with_server("requests", "128M", () => check_requests_when_full())
+  with_server("every-request", "32M", () => {
+    check_every_large_request()
+    check_too_many_clients()
   })
 }
