@@ -1,13 +1,11 @@
 // Pauses in long replies from the built server. That takes minutes, so the gate doesn't run this.
 import tasks
-import ../test/harness { ask_anew, check, connect, days_after, ones, with_server }
+import ../test/fixtures { days_from, load_days, max_figures, short_rows }
+import ../test/harness { ask_anew, check, connect, with_server }
 
-fn load_days() {
+fn load_large_releases() {
   var client = connect()
-  for day in 0..30 {
-    date = days_after("2010-01-01", day)
-    client.load("{date} daily", ones(10_000, "{date}"))
-  }
+  load_days(edit client, days_from("2010-01-01", 30), date => short_rows(max_figures, "{date}"))
 }
 
 fn check_pause() {
@@ -32,7 +30,7 @@ fn check_pause_after_last_request() {
 
 fn main() {
   with_server("pause", "2G", () => {
-    load_days()
+    load_large_releases()
     _ = tasks.all(() => check_pause(), () => check_pause_after_last_request())
   })
 }

@@ -1,6 +1,7 @@
 // Times the built server on 600 whole vintages, and on a million figures that are never revised.
 // Loading those takes minutes, so the gate doesn't run this. README.md says how to.
-import ../test/harness { check, Client, connect, days_after, with_server }
+import ../test/fixtures { days_from, load, load_days, short_rows }
+import ../test/harness { check, Client, connect, with_server }
 
 // The series s0 to s39 for each month from 1980 to 1999, in the order that they're sent.
 fn history(ending: Str) -> List<Text> {
@@ -18,8 +19,8 @@ fn check_quick(edit client: Client, request: Str, expected: [Text]) {
 
 fn check_whole_vintages() {
   var client = connect()
-  for day in 0..600 {
-    client.load("{days_after("2000-01-01", day)} vintage", history("{day + 1}"))
+  for day, date in days_from("2000-01-01", 600) {
+    load(edit client, "{date} vintage", history("{day + 1}"))
   }
 
   (before, last) = (history("599 2001-08-21"), history("600 2001-08-22"))
@@ -32,7 +33,7 @@ fn check_whole_vintages() {
   check_quick(edit client, "FINISH first", [])
   check_quick(edit client, "READ first 1", last)
 
-  client.load("2000-01-02 late", ["old 1999 7", "s0 1980-01 -1"])
+  load(edit client, "2000-01-02 late", ["old 1999 7", "s0 1980-01 -1"])
   late: List<Text> = ["old 1999 7 2000-01-02", "s0 1980-01 -1 2000-01-02"]
   check_quick(edit client, "READ a 0", before)
   check_quick(edit client, "START c 2001-08-22", late[..1] + last)
@@ -42,9 +43,9 @@ fn check_whole_vintages() {
 // Each release also has one figure that's never revised, so none can be passed over.
 fn check_vintages_with_news() {
   var client = connect()
-  dates = List.filled_by(600, day => days_after("2000-01-01", day))
+  dates = days_from("2000-01-01", 600)
   for day, date in dates {
-    client.load("{date} vintage", history("{day + 1}") + ["fx {date} 1"])
+    load(edit client, "{date} vintage", history("{day + 1}") + ["fx {date} 1"])
   }
 
   news = dates.map(date => "fx {date} 1 {date}")
@@ -53,10 +54,7 @@ fn check_vintages_with_news() {
 
 fn check_no_revisions() {
   var client = connect()
-  for day in 0..2_000 {
-    date = days_after("2000-01-01", day)
-    client.load("{date} daily", List.filled_by(500, series => "s{series} {date} 1"))
-  }
+  load_days(edit client, days_from("2000-01-01", 2_000), date => short_rows(500, "{date}"))
 
   check(client.ask("START a 2000-01-01").size == 501, "the first day")
   _ = client.ask("ACK a 0\ngdp 2030 1\nEND")

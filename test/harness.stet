@@ -1,9 +1,8 @@
-// Helpers for the scripts that run the built server. The test runner starts a script in an empty
+// Runs the built server for a script, and talks to it. The test runner starts a script in an empty
 // folder, with the program's path in PROGRAM and a free port in PORT.
 import exec
 import net
 import settings
-import time
 import server/listener
 
 pub fn check(condition: Bool, what: Str) {
@@ -49,49 +48,7 @@ pub fn ask_anew(request: Str) -> List<Text> {
   client.ask(request)
 }
 
-pub fn ones(count: Size, period: Str) -> List<Text> {
-  List.filled_by(count, series => "s{series} {period} 1")
-}
-
-// Rows for as many series, each with a name of the greatest length.
-pub fn rows(count: Size, period: Int, value: Str) -> Text {
-  List.filled_by(count, index => "{index.zero_pad(64)} {period} {value}\n").join("") + "END"
-}
-
-pub fn days_after(date: Str, count: Int) -> time.Date {
-  first = time.Date.parse(date) else panic("that isn't a date")
-  time.Date.from_day_number(first.day_number() + count)
-}
-
-pub fn Client.load(edit self, title: Str, figures: [Text]) {
-  check(@ask("LOAD {title}\n{figures.join("\n")}\nEND") == ["OK loaded"], title)
-}
-
-// Starts runs with 1,000 forecasts each until a write is refused, and returns their names.
-pub fn fill_memory(prefix: Str = "filler") -> List<Text> {
-  var client = connect(), runs = List<Text>()
-  forecasts = ones(1_000, "2030").join("\n")
-  loop {
-    run = "{prefix}-{runs.size}"
-    var reply = client.ask("START {run} 1990-01-01")
-    if reply[0].starts_with("OK ") {
-      reply = client.ask("ACK {run} 0\n{forecasts}\nEND")
-      runs.push(run)
-    }
-
-    if reply[0].starts_with("OK ") { continue }
-    check(reply[0].starts_with("ERR unsaved "), reply[0])
-    return runs
-  }
-}
-
-pub fn remove_all(runs: [Text]) {
-  var client = connect()
-  for run in runs {
-    check(client.ask("REMOVE {run}") == ["OK removed"], "REMOVE {run}")
-  }
-}
-
+// Asks ten times, checks how each reply ends, and returns the shortest time.
 pub fn Client.best_time(edit self, request: Str, ending: Str) -> Duration {
   var best: Duration = forever
   for _ in 0..10 {
@@ -104,6 +61,7 @@ pub fn Client.best_time(edit self, request: Str, ending: Str) -> Duration {
   best
 }
 
+// Runs the checks beside a server with this data folder and this STET_MEMORY, and then stops it.
 pub fn with_server<E>(folder: Str, memory: Setting, checks: fn() fails E) {
   program = Env.get("PROGRAM") else panic("PROGRAM isn't set")
   command = exec.any_program(program, ["--port", "{server_port()}", "--data", folder])

@@ -1,23 +1,23 @@
 // Runs the built server on the largest requests, with many clients at once, with its memory full,
 // on long runs and on one trial after another.
 import tasks
-import time
-import ./harness { check, Client, connect, rows, with_server }
+import ./fixtures {
+  ack, days_from, fill_memory, fx_rows, load, load_days, load_trial_days, max_figures,
+  max_forecasts, remove, take_step, take_trial, wide_rows, with_rows, write_until_full,
+}
+import ./harness { ask_anew, check, connect, with_server }
 
 const release_count = 30
-const release_size = 10_000
-const forecast_count = 1_000
 const client_count = 20
 
 fn load_all() {
   var client = connect()
   for year in 2000..2000 + release_count {
-    request = "LOAD {year + 1}-01-15 annual\n{rows(release_size, year, "-1000000000000")}"
-    check(client.ask(request) == ["OK loaded"], "loading {year}")
+    load(edit client, "{year + 1}-01-15 annual", wide_rows(max_figures, year, "-1000000000000"))
   }
 
   everything = client.ask("START late 2100-01-01")
-  check(everything.size == release_count * release_size + 1, "starting after every release")
+  check(everything.size == release_count * max_figures + 1, "starting after every release")
 }
 
 // Forecasts the first five years with the largest possible error.
@@ -25,38 +25,46 @@ fn replay(run: Str) {
   var client = connect()
   check(client.ask("START {run} 2000-06-01").size == 1, "starting")
   for step in 0..5 {
-    request = "ACK {run} {step}\n{rows(forecast_count, 2000 + step, "1000000000000")}"
-    check(client.ask(request) == ["OK forecasts={forecast_count}"], "acknowledging")
-    check(client.ask("NEXT {run} {step}").size == release_size + 1, "stepping")
+    forecasts = wide_rows(max_forecasts, 2000 + step, "1000000000000")
+    take_step(edit client, run, step, forecasts, figures: max_figures)
   }
 
   score = client.ask("SCORE {run}")
   measures = "n=5 bias=2000000000000 mae=2000000000000 rmse=2000000000000"
-  check(score.count(line => line.ends_with(measures)) == 2 * forecast_count, "scoring")
+  check(score.count(line => line.ends_with(measures)) == 2 * max_forecasts, "scoring")
 
   horizons = client.ask("HORIZONS {run}")
-  check(horizons.count(line => line.ends_with(measures)) == 2 * forecast_count, "HORIZONS")
+  check(horizons.count(line => line.ends_with(measures)) == 2 * max_forecasts, "HORIZONS")
   errors = client.ask("ERRORS {run} {"0".repeat(64)}")
   check(errors.count(line => line.ends_with("=2000000000000 latest=2000000000000")) == 5, "ERRORS")
 }
 
 fn check_largest_comparison() {
-  var client = connect()
   both = "2000000000000,2000000000000"
   measures = "n=5 bias={both} mae={both} rmse={both} closer=0,0"
-  reply = client.ask("COMPARE run-0 run-1")
-  check(reply.count(line => line.ends_with(measures)) == 2 * forecast_count, "COMPARE")
+  reply = ask_anew("COMPARE run-0 run-1")
+  check(reply.count(line => line.ends_with(measures)) == 2 * max_forecasts, "COMPARE")
 }
 
-fn check_too_long(request: Str) {
-  var client = connect()
-  check(client.ask(request)[0].starts_with("ERR long "), "one row too many")
+fn check_too_long(first_line: Str, limit: Size) {
+  request = with_rows(first_line, wide_rows(limit + 1, 2049, "1"))
+  check(ask_anew(request)[0].starts_with("ERR long "), "one row too many")
 }
 
 // Takes steps until the server has no memory for more, and then reads the run in every way.
 fn check_reads_when_full() {
-  last = fill_with_forecasts()
-  check(last > 1_000, "filling the memory")
+  for run in ["a", "b"] { _ = ask_anew("START {run} 1000-06-01") }
+  _ = ask_anew(with_rows("ACK b 0", wide_rows(max_forecasts, 1000, "3")))
+  last_step = write_until_full(step => {
+    year = 1000 + step
+    [
+      with_rows("LOAD {year + 1}-01-15 annual", wide_rows(1, year, "1")),
+      with_rows("ACK a {step}", wide_rows(max_forecasts, year, "2")),
+      "NEXT a {step}",
+    ]
+  })
+
+  check(last_step > 1_000, "filling the memory")
 
   var client = connect()
   for request in [
@@ -75,39 +83,18 @@ fn check_reads_when_full() {
   }
 }
 
-// Returns the step at which a write was refused.
-fn fill_with_forecasts() -> Int {
-  var client = connect()
-  for run in ["a", "b"] { _ = client.ask("START {run} 1000-06-01") }
-  _ = client.ask("ACK b 0\n{rows(forecast_count, 1000, "3")}")
-  for step in 0..8_000 {
-    year = 1000 + step
-    requests: List<Text> = [
-      "LOAD {year + 1}-01-15 annual\n{rows(1, year, "1")}",
-      "ACK a {step}\n{rows(forecast_count, year, "2")}",
-      "NEXT a {step}",
-    ]
-    for request in requests {
-      if client.ask(request)[0].starts_with("ERR unsaved ") { return step }
-    }
-  }
-
-  panic("the memory never filled")
-}
-
 // The forecasts that are pending at a long run's last step don't slow the reading of the others.
 fn check_long_run() {
   var client = connect()
   _ = client.ask("START a 2000-06-01")
   for step in 0..20_000 {
-    _ = client.ask("LOAD 2001-01-15 r{step}\ncpi 2000 1\nEND")
-    _ = client.ask("ACK a {step}\n{rows(1, 2030, "1")}")
-    _ = client.ask("NEXT a {step}")
+    load(edit client, "2001-01-15 r{step}", ["cpi 2000 1"])
+    take_step(edit client, "a", step, wide_rows(1, 2030, "1"))
   }
 
   history_before = client.best_time("HISTORY a", "OK steps=20001")
   score_before = client.best_time("SCORE a", "scored=0 waiting=20000")
-  _ = client.ask("ACK a 20000\n{rows(forecast_count, 2030, "1")}")
+  ack(edit client, "a", 20_000, wide_rows(max_forecasts, 2030, "1"))
   history = client.best_time("HISTORY a", "OK steps=20001")
   score = client.best_time("SCORE a", "scored=0 waiting=21000")
 
@@ -119,14 +106,15 @@ fn check_long_run() {
 // Two runs forecast the next ten days, on each of 5,001 days.
 fn check_daily_runs() {
   var client = connect()
-  dates = load_days(edit client, 5_000, ahead: 10)
+  dates = days_from("2010-01-01", 5_010)
+  load_days(edit client, dates[..5_000], date => fx_rows([date], 1))
   for (run, value) in [("v", 2), ("w", 4)] {
-    _ = client.ask("START {run} {dates[0]}")
-    for step in 0..=5_000 {
-      forecasts = dates[step + 1..step + 11].map(date => "fx {date} {value}\n").join("")
-      _ = client.ask("ACK {run} {step}\n{forecasts}END")
-      if step < 5_000 { _ = client.ask("NEXT {run} {step}") }
+    _ = client.ask("START {run} 2009-12-31")
+    for step in 0..5_000 {
+      take_step(edit client, run, step, fx_rows(dates[step..step + 10], value))
     }
+
+    ack(edit client, run, 5_000, fx_rows(dates[5_000..], value))
   }
 
   nearest = "fx day h=1 first n=5000 bias=1,3 mae=1,3 rmse=1,3 closer=5000,0"
@@ -148,34 +136,27 @@ fn check_removal_when_full() {
   run = "r".repeat(64)
   _ = client.ask("START {run} 9000-06-01")
   for step in 0..10_000 {
-    _ = client.ask("LOAD 9001-01-15 r{step}\ncpi 2000 1\nEND")
-    _ = client.ask("ACK {run} {step}\n{rows(3, 9999, "1")}")
-    check(client.ask("NEXT {run} {step}").size == 2, "stepping")
+    load(edit client, "9001-01-15 r{step}", ["cpi 2000 1"])
+    take_step(edit client, run, step, wide_rows(3, 9999, "1"))
   }
 
-  _ = client.ask("ACK {run} 10000\n{rows(forecast_count, 9999, "1")}")
+  ack(edit client, run, 10_000, wide_rows(max_forecasts, 9999, "1"))
   _ = client.ask("BRANCH twig {run} 0")
-  _ = fill_with_forecasts()
-  check(client.ask("REMOVE twig") == ["OK removed"], "removing a branch with memory full")
-  check(client.ask("REMOVE {run}") == ["OK removed"], "removing with memory full")
+  _ = fill_memory()
+  remove(edit client, "twig")
+  remove(edit client, run)
   check(client.ask("START {run} 1000-01-01")[0].starts_with("OK "), "using its room")
 }
 
 // Fifty runs of 50,000 forecasts take their turns, on a server that has room for about five.
 fn check_trials() {
   var client = connect()
-  dates = load_days(edit client, 200, ahead: 250)
+  load_trial_days(edit client)
   for trial in 1..=50 {
-    _ = client.ask("START t{trial} {dates[0]}")
-    for step in 0..200 {
-      forecasts = dates[step + 1..step + 251].map(date => "fx {date} 2\n").join("")
-      reply = client.ask("ACK t{trial} {step}\n{forecasts}END")
-      check(reply == ["OK forecasts=250"], "acknowledging in trial {trial}")
-      check(client.ask("NEXT t{trial} {step}").size == 2, "stepping in trial {trial}")
-    }
+    take_trial(edit client, "t{trial}")
 
     began = Clock.monotonic()
-    check(client.ask("REMOVE t{trial}") == ["OK removed"], "removing trial {trial}")
+    remove(edit client, "t{trial}")
     taken = Clock.monotonic() - began
     check(taken < 1s, "REMOVE took {taken}")
   }
@@ -183,23 +164,13 @@ fn check_trials() {
   check(client.ask("RUNS") == ["OK runs=0"], "RUNS after the trials")
 }
 
-// Loads a figure on each of `count` days from 2010-01-01. Returns the dates from the day before the
-// first, until `ahead` days after the last.
-fn load_days(edit client: Client, count: Size, ahead: Size) -> List<time.Date> {
-  first = time.Date { year: 2009, month: 12, day: 31 }.day_number()
-  dates = List.filled_by(1 + count + ahead, at => time.Date.from_day_number(first + at))
-  for date in dates[1..count + 1] { _ = client.ask("LOAD {date} daily\nfx {date} 1\nEND") }
-
-  dates
-}
-
 fn main() {
   with_server("largest", "2G", () => {
     load_all()
     _ = tasks.map_index(client_count, index => replay("run-{index}"))
     check_largest_comparison()
-    check_too_long("LOAD 2050-01-01 big\n{rows(release_size + 1, 2049, "1")}")
-    check_too_long("ACK run-0 5\n{rows(forecast_count + 1, 2049, "1")}")
+    check_too_long("LOAD 2050-01-01 big", max_figures)
+    check_too_long("ACK run-0 5", max_forecasts)
   })
 
   with_server("full", "256M", () => check_reads_when_full())

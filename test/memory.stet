@@ -1,41 +1,32 @@
 // Runs the built server with its memory full.
 import tasks
-import ./harness {
-  ask_anew, check, connect, days_after, fill_memory, ones, remove_all, rows, with_server,
+import ./fixtures {
+  days_from, fill_memory, load, load_days, load_trial_days, max_figures, max_forecasts, remove_all,
+  short_rows, take_trial, wide_rows, with_rows,
 }
+import ./harness { ask_anew, check, connect, with_server }
 
 // A client that has paused in a reply doesn't hold on to the room of runs that are removed
 // meanwhile.
 fn check_room_during_pause() {
   var client = connect()
-  for day in 0..200 {
-    date = days_after("2010-01-01", day)
-    client.load("{date} daily", ones(500, "{date}"))
-  }
-
+  load_days(edit client, days_from("2010-01-01", 200), date => short_rows(500, "{date}"))
   _ = client.ask("START a 2020-01-01")
   fillers = fill_memory()
   client.send("READ a 0")
   _ = client.read_line()
 
   remove_all(fillers)
-  check(fill_memory().size > fillers.size / 2, "using the room of removed runs")
+  check(fill_memory("refill").size > fillers.size / 2, "using the room of removed runs")
   check(client.ask("").size == 100_000, "reading the rest of the reply")
 }
 
 // The run `a` has a release of 10,000 figures, and 50,000 forecasts.
 fn take_long_run() {
   var client = connect()
-  client.load("2009-12-31 wide", ones(10_000, "2009"))
-  dates = List.filled_by(450, day => days_after("2010-01-01", day))
-  for date in dates[..200] { client.load("{date} daily", ["fx {date} 1"]) }
-
-  _ = client.ask("START a 2009-12-31")
-  for step in 0..200 {
-    forecasts = dates[step..step + 250].map(date => "fx {date} 2\n").join("")
-    _ = client.ask("ACK a {step}\n{forecasts}END")
-    _ = client.ask("NEXT a {step}")
-  }
+  load(edit client, "2009-12-31 wide", short_rows(max_figures, "2009"))
+  load_trial_days(edit client)
+  take_trial(edit client, "a")
 }
 
 fn is_out_of_memory(line: Str) -> Bool {
@@ -60,7 +51,7 @@ fn check_requests_when_full() {
     )
   }
 
-  refusal = ask_anew("LOAD 2011-01-01 wide\n{ones(10_000, "2010").join("\n")}\nEND")[0]
+  refusal = ask_anew(with_rows("LOAD 2011-01-01 wide", short_rows(max_figures, "2010")))[0]
   check(is_unsaved(refusal) or is_out_of_memory(refusal), refusal)
   check(ask_anew("SCORE a")[2].ends_with("scored=20100 waiting=29900"), "SCORE")
 
@@ -86,20 +77,21 @@ fn ask_slowly(request: Str) -> List<Text> {
   received.utf8_lossy().lines().map(line => copy line)
 }
 
+// These fit a release at a time, so a reply runs out of memory with many rows still to be read.
+fn load_small_releases() {
+  var client = connect()
+  load_days(edit client, days_from("2009-01-01", 30), date => short_rows(200, "{date}"))
+}
+
 // Each request gets its whole reply, or some whole rows of it and then a last line that says why
 // not.
 fn check_every_large_request() {
-  // These fit a release at a time, so a reply runs out of memory with many rows still to be read.
-  for day in 0..30 {
-    date = days_after("2009-01-01", day)
-    _ = ask_anew("LOAD {date} daily\n{ones(200, "{date}").join("\n")}\nEND")
-  }
-
+  load_small_releases()
   take_long_run()
   for run in ["b", "c"] {
     for request in [
       "START {run} 2008-01-01",
-      "ACK {run} 0\n{ones(1_000, "2009").join("\n")}\nEND",
+      with_rows("ACK {run} 0", short_rows(max_forecasts, "2009")),
       "FINISH {run}",
     ] {
       _ = ask_anew(request)
@@ -113,8 +105,8 @@ fn check_every_large_request() {
   var cases: List<(Text, List<Text>)> = reads.map(request => (copy request, ask_anew(request)))
   cases.push(("START d 2009-12-31", ask_anew("READ a 0")))
   cases.push(("BRANCH e a 0", ask_anew("READ a 0")))
-  cases.push(("ACK a 200\n{rows(1_000, 2030, "1")}", ["OK forecasts=1000"]))
-  cases.push(("LOAD 2011-01-01 wide\n{rows(10_000, 2010, "1")}", ["OK loaded"]))
+  cases.push((with_rows("ACK a 200", wide_rows(max_forecasts, 2030, "1")), ["OK forecasts=1000"]))
+  cases.push((with_rows("LOAD 2011-01-01 wide", wide_rows(max_figures, 2010, "1")), ["OK loaded"]))
 
   // This leaves room to save a run, though not to send its figures.
   remove_all(fill_memory()[..5])

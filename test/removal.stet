@@ -1,30 +1,24 @@
 // Removes the runs that take the most memory to read, from a built server that has very little.
-import ./harness {
-  ask_anew, check, Client, connect, days_after, fill_memory, remove_all, rows, with_server,
+import ./fixtures {
+  days_from, fill_memory, fx_rows, load_days, max_forecasts, remove_all, take_step, wide_rows,
+  with_rows,
 }
-
-fn take_step(edit client: Client, run: Str, step: Int) {
-  _ = client.ask("ACK {run} {step}\ngdp 2030 1\nEND")
-  check(client.ask("NEXT {run} {step}").size == 2, "stepping")
-}
+import ./harness { ask_anew, check, connect, with_server }
 
 // Returns a run that has steps from 999 others, which have been removed. Each has the longest name.
 fn grow_deep_branch() -> Text {
   var client = connect()
-  for day in 0..1_000 {
-    date = days_after("2010-01-01", day)
-    client.load("{date} daily", ["fx {date} 1"])
-  }
+  load_days(edit client, days_from("2010-01-01", 1_000), date => fx_rows([date], 1))
 
   names = List.filled_by(1_000, number => number.zero_pad(64))
   _ = client.ask("START {names[0]} 2009-12-31")
   for step in 0..999 {
-    take_step(edit client, names[step], step)
+    take_step(edit client, names[step], step, ["gdp 2030 1"])
     _ = client.ask("BRANCH {names[step + 1]} {names[step]} {step + 1}")
     _ = client.ask("REMOVE {names[step]}")
   }
 
-  take_step(edit client, names[999], 999)
+  take_step(edit client, names[999], 999, ["gdp 2030 1"])
   names[999]
 }
 
@@ -48,12 +42,12 @@ fn check_deep_removal(memory: Setting) {
 // large as the limits allow, and fills the memory again before every removal.
 fn check_largest_removals() {
   deep = grow_deep_branch()
-  forecasts = rows(1_000, 2030, "-1000000000000")
+  forecasts = wide_rows(max_forecasts, 2030, "-1000000000000")
   (twin, heavy) = ("t".repeat(64), "h".repeat(64))
   var requests: List<Text> = ["BRANCH {twin} {deep} 1000", "START {heavy} 2009-12-31"]
-  for run in [deep, twin] { requests.push("ACK {run} 1000\n{forecasts}") }
+  for run in [deep, twin] { requests.push(with_rows("ACK {run} 1000", forecasts)) }
   for step in 0..10 {
-    requests += ["ACK {heavy} {step}\n{forecasts}", "NEXT {heavy} {step}"]
+    requests += [with_rows("ACK {heavy} {step}", forecasts), "NEXT {heavy} {step}"]
   }
 
   for request in requests {
