@@ -1,24 +1,41 @@
-// Runs the built server with its memory full.
+// Checks the built server's replies when its memory is full.
 import tasks
 import ./fixtures {
   days_from, fill_memory, load, load_days, load_trial_days, max_figures, max_forecasts, remove_all,
-  short_rows, take_trial, wide_rows, with_rows,
+  short_rows, take_trial, wide_rows, with_rows, write_until_full,
 }
 import ./harness { ask_anew, check, connect, with_server }
 
-// A client that has paused in a reply doesn't hold on to the room of runs that are removed
-// meanwhile.
-fn check_room_during_pause() {
-  var client = connect()
-  load_days(edit client, days_from("2010-01-01", 200), date => short_rows(500, "{date}"))
-  _ = client.ask("START a 2020-01-01")
-  fillers = fill_memory()
-  client.send("READ a 0")
-  _ = client.read_line()
+// Takes steps until the server has no memory for more, and then reads the run in every way.
+fn check_reads_when_full() {
+  for run in ["a", "b"] { _ = ask_anew("START {run} 1000-06-01") }
+  _ = ask_anew(with_rows("ACK b 0", wide_rows(max_forecasts, 1000, "3")))
+  last_step = write_until_full(step => {
+    year = 1000 + step
+    [
+      with_rows("LOAD {year + 1}-01-15 annual", wide_rows(1, year, "1")),
+      with_rows("ACK a {step}", wide_rows(max_forecasts, year, "2")),
+      "NEXT a {step}",
+    ]
+  })
 
-  remove_all(fillers)
-  check(fill_memory("refill").size > fillers.size / 2, "using the room of removed runs")
-  check(client.ask("").size == 100_000, "reading the rest of the reply")
+  check(last_step > 1_000, "filling the memory")
+
+  var client = connect()
+  for request in [
+    "STATUS a",
+    "RUNS",
+    "HISTORY a",
+    "KNOWN a",
+    "READ a 1",
+    "FORECASTS a 1",
+    "SCORE a",
+    "HORIZONS a",
+    "ERRORS a {"0".repeat(64)}",
+    "COMPARE a b",
+  ] {
+    check(client.ask(request).any(line => line.starts_with("OK ")), request)
+  }
 }
 
 // The run `a` has a release of 10,000 figures, and 50,000 forecasts.
@@ -134,7 +151,7 @@ fn check_too_many_clients() {
 }
 
 fn main() {
-  with_server("pause", "64M", () => check_room_during_pause())
+  with_server("reads", "256M", () => check_reads_when_full())
   with_server("requests", "128M", () => check_requests_when_full())
   with_server("every-request", "32M", () => {
     check_every_large_request()

@@ -1,7 +1,8 @@
-// Removes the runs that take the most memory to read, from a built server that has very little.
+// Checks that any run can be removed from a built server with little memory, and that its room is
+// then free.
 import ./fixtures {
-  days_from, fill_memory, fx_rows, load_days, max_forecasts, remove_all, take_step, wide_rows,
-  with_rows,
+  ack, days_from, fill_memory, fx_rows, load, load_days, load_trial_days, max_forecasts, remove,
+  remove_all, short_rows, take_step, take_trial, wide_rows, with_rows,
 }
 import ./harness { ask_anew, check, connect, with_server }
 
@@ -61,8 +62,61 @@ fn check_largest_removals() {
   }
 }
 
+// Removing a run takes some memory for each step, but a long one can go even when there's none
+// left.
+fn check_long_removal() {
+  var client = connect()
+  run = "r".repeat(64)
+  _ = client.ask("START {run} 9000-06-01")
+  for step in 0..10_000 {
+    load(edit client, "9001-01-15 r{step}", ["cpi 2000 1"])
+    take_step(edit client, run, step, wide_rows(3, 9999, "1"))
+  }
+
+  ack(edit client, run, 10_000, wide_rows(max_forecasts, 9999, "1"))
+  _ = client.ask("BRANCH twig {run} 0")
+  _ = fill_memory()
+  remove(edit client, "twig")
+  remove(edit client, run)
+  check(client.ask("START {run} 1000-01-01")[0].starts_with("OK "), "using its room")
+}
+
+// Fifty runs of 50,000 forecasts take their turns, on a server that has room for about five.
+fn check_trials() {
+  var client = connect()
+  load_trial_days(edit client)
+  for trial in 1..=50 {
+    take_trial(edit client, "t{trial}")
+
+    began = Clock.monotonic()
+    remove(edit client, "t{trial}")
+    taken = Clock.monotonic() - began
+    check(taken < 1s, "REMOVE took {taken}")
+  }
+
+  check(client.ask("RUNS") == ["OK runs=0"], "RUNS after the trials")
+}
+
+// A client that has paused in a reply doesn't hold on to the room of runs that are removed
+// meanwhile.
+fn check_room_during_pause() {
+  var client = connect()
+  load_days(edit client, days_from("2010-01-01", 200), date => short_rows(500, "{date}"))
+  _ = client.ask("START a 2020-01-01")
+  fillers = fill_memory()
+  client.send("READ a 0")
+  _ = client.read_line()
+
+  remove_all(fillers)
+  check(fill_memory("refill").size > fillers.size / 2, "using the room of removed runs")
+  check(client.ask("").size == 100_000, "reading the rest of the reply")
+}
+
 fn main() {
   with_server("largest", "16M", () => check_largest_removals())
   check_deep_removal("32M")
   check_deep_removal("16M")
+  with_server("long", "32M", () => check_long_removal())
+  with_server("trials", "32M", () => check_trials())
+  with_server("pause", "64M", () => check_room_during_pause())
 }
