@@ -53,8 +53,8 @@ pub fn View.intersection(self, other: View) -> View {
   View { through, loaded: min(@loaded, other.loaded) }
 }
 
-// A figure as one release gave it.
-pub data Vintage { figure: Figure, published: time.Date }
+// A figure, with the date of the release that gave it.
+pub data DatedFigure { figure: Figure, published: time.Date }
 
 data Release { name: Name }
 data ReleaseIndexes { title: store.Index<(time.DayNumber, Name)>, serial: store.Index<Size> }
@@ -154,12 +154,19 @@ pub spec fn Archive.is_latest(
   value: Value,
 ) -> Bool {
   any stamp: Stamp {
-    @seen(view, series, period, stamp) == some(value) and @stands(view, series, period, stamp)
+    @seen(view, series, period, stamp) == some(value)
+      and @has_no_revision(view, series, period, stamp)
   }
 }
 
 // Whether no release in the view that comes after this one has a figure for the period.
-pub spec fn Archive.stands(self, view: View, series: Name, period: Period, stamp: Stamp) -> Bool {
+pub spec fn Archive.has_no_revision(
+  self,
+  view: View,
+  series: Name,
+  period: Period,
+  stamp: Stamp,
+) -> Bool {
   every other: Stamp {
     if other > stamp { @seen(view, series, period, other) is none }
   }
@@ -430,7 +437,8 @@ pub fn Archive.latest_value(self, view: View, series: Name, period: Period) -> V
 
 fn Archive.latest(self, view: View, series: Name, period: Period) -> (Stamp, Value)? {
   claim if result is some((stamp, value)) {
-    @seen(view, series, period, stamp) == some(value) and @stands(view, series, period, stamp)
+    @seen(view, series, period, stamp) == some(value)
+      and @has_no_revision(view, series, period, stamp)
   }
 
   claim (result is not none) == @knows(view, series, period)
@@ -454,14 +462,15 @@ fn Archive.latest(self, view: View, series: Name, period: Period) -> (Stamp, Val
   none
 }
 
-// Whether these are just the figures to send for one release in a view.
-spec fn Archive.are_standing(self, view: View, stamp: Stamp, vintages: [Vintage]) -> Bool {
-  (every vintage in vintages {
-    vintage.published.day_number() == stamp.day and @is_standing(view, stamp, vintage.figure)
+// Whether these are all of a release's standing figures and no others, each with the release's
+// date.
+spec fn Archive.are_rows_to_send(self, view: View, stamp: Stamp, rows: [DatedFigure]) -> Bool {
+  (every row in rows {
+    row.published.day_number() == stamp.day and @is_standing(view, stamp, row.figure)
   })
     and every figure: Figure {
       if @is_standing(view, stamp, figure) {
-        any vintage in vintages { vintage.figure == figure }
+        any row in rows { row.figure == figure }
       }
     }
 }
@@ -469,32 +478,33 @@ spec fn Archive.are_standing(self, view: View, stamp: Stamp, vintages: [Vintage]
 // Whether a release in the view gave this figure, and no later one there has revised it.
 spec fn Archive.is_standing(self, view: View, stamp: Stamp, figure: Figure) -> Bool {
   Figure { series, period, value } = figure
-  @seen(view, series, period, stamp) == some(value) and @stands(view, series, period, stamp)
+  @seen(view, series, period, stamp) == some(value)
+    and @has_no_revision(view, series, period, stamp)
 }
 
-spec fn Archive.were_published(self, date: time.Date, vintages: [Vintage]) -> Bool {
-  every vintage in vintages {
-    Figure { series, period, value } = vintage.figure
-    vintage.published.day_number() <= date.day_number()
-      and @had_published(vintage.published, series, period, value)
+spec fn Archive.were_published(self, date: time.Date, rows: [DatedFigure]) -> Bool {
+  every row in rows {
+    Figure { series, period, value } = row.figure
+    row.published.day_number() <= date.day_number()
+      and @had_published(row.published, series, period, value)
   }
 }
 
 // Returns a release's figures, apart from those that a later release in the view has revised.
-pub fn Archive.standing_figures(self, view: View, stamp: Stamp) -> List<Vintage> {
+pub fn Archive.standing_figures(self, view: View, stamp: Stamp) -> List<DatedFigure> {
   // **No looking ahead.** A figure only comes out through a view whose date it was published by.
   claim @were_published(view.date(), result)
 
   // **The latest figures.** They're all that this release gave, and that haven't been revised.
-  claim @are_standing(view, stamp, result)
+  claim @are_rows_to_send(view, stamp, result)
 
   if not view.has(stamp) { return [] }
   standing = @figures_of(stamp).filter(figure => not @is_revised(view, figure, stamp))
-  standing.map(figure => Vintage { figure, published: stamp.date() })
+  standing.map(figure => DatedFigure { figure, published: stamp.date() })
 }
 
 fn Archive.is_revised(self, view: View, figure: Figure, stamp: Stamp) -> Bool {
-  claim result == not @stands(view, figure.series, figure.period, stamp)
+  claim result == not @has_no_revision(view, figure.series, figure.period, stamp)
 
   Figure { series, period, .. } = figure
   proof bounds_by_stamp(series, period, stamp)
@@ -521,31 +531,31 @@ fn Archive.is_revised(self, view: View, figure: Figure, stamp: Stamp) -> Bool {
 // What stands of each release of which little does. It's small, since it has no entry for a release
 // that's been wholly revised, and only names the large ones, which are quick to read for what they
 // send.
-pub type Remnants { small: Map<Stamp, List<Vintage>> = Map(), large: Set<Stamp> = Set() }
+pub type Remnants { small: Map<Stamp, List<DatedFigure>> = Map(), large: Set<Stamp> = Set() }
 
 // Returns what `standing_figures` would, or none if the release has to be read.
-pub fn Remnants.get(self, stamp: Stamp) -> List<Vintage>? {
+pub fn Remnants.get(self, stamp: Stamp) -> List<DatedFigure>? {
   if @large.has(stamp) { return none }
-  if @small.get(stamp) is some(vintages) { vintages } else { List<Vintage>() }
+  if @small.get(stamp) is some(rows) { rows } else { List<DatedFigure>() }
 }
 
 // Finds the remnants in a view, unless it would be as quick to read all of these releases.
 pub fn Archive.remnants(self, view: View, stamps: [Stamp]) -> Remnants? {
   claim every stamp: Stamp {
-    if result is some(found) and found.get(stamp) is some(vintages) {
-      @were_published(view.date(), vintages) and @are_standing(view, stamp, vintages)
+    if result is some(found) and found.get(stamp) is some(rows) {
+      @were_published(view.date(), rows) and @are_rows_to_send(view, stamp, rows)
     }
   }
 
   given = stamps.sum(stamp => @figure_count(stamp))
   if @has_more_periods_than(given / min_figures_per_period) { return none }
 
-  var small = Map<Stamp, List<Vintage>>(), large = Set<Stamp>()
+  var small = Map<Stamp, List<DatedFigure>>(), large = Set<Stamp>()
   var last: (Name, Period)? = none
   loop {
-    invariant every stamp, vintages in small {
-      every vintage in vintages {
-        vintage.published.day_number() == stamp.day and @is_standing(view, stamp, vintage.figure)
+    invariant every stamp, rows in small {
+      every row in rows {
+        row.published.day_number() == stamp.day and @is_standing(view, stamp, row.figure)
       }
     }
 
@@ -554,17 +564,17 @@ pub fn Archive.remnants(self, view: View, stamps: [Stamp]) -> Remnants? {
         if @is_standing(view, stamp, figure)
             and not is_after(figure.series, figure.period, last)
             and not large.has(stamp) {
-          small.get(stamp) is some(vintages)
-            and any vintage in vintages { vintage.figure == figure }
+          small.get(stamp) is some(rows) and any row in rows { row.figure == figure }
         }
       }
     }
 
     (series, period) = @period_after(last) else return Remnants { small, large }
     if @latest(view, series, period) is some((stamp, value)) and not large.has(stamp) {
-      edit vintages = small.get_or_insert(stamp, [])
-      vintages.push(Vintage { figure: Figure { series, period, value }, published: stamp.date() })
-      if vintages.size * remnant_share > @figure_count(stamp) {
+      edit rows = small.get_or_insert(stamp, [])
+      rows.push(DatedFigure { figure: Figure { series, period, value }, published: stamp.date() })
+
+      if rows.size * remnant_share > @figure_count(stamp) {
         _ = small.swap_remove(stamp)
         large.add(stamp)
       }
@@ -670,7 +680,7 @@ pub proof fn a_step_catches_up(
 ) {
   require archive.is_valid() and since.is_within(view)
   require view.includes(stamp) and archive.gives(stamp, figure)
-  require archive.stands(view, figure.series, figure.period, stamp)
+  require archive.has_no_revision(view, figure.series, figure.period, stamp)
 
   claim archive.releases_in(view, since).has(stamp)
     or archive.is_latest(since, figure.series, figure.period, figure.value)

@@ -237,8 +237,8 @@ fn send_figures(edit connection: listener.Connection, delivery: Delivery) {
   for done, stamp in stamps {
     invariant every each in stamps[..done] { was_read(each) }
 
-    vintages = remnants?.get(stamp) else database.state().archive.standing_figures(step.view, stamp)
-    send(edit connection, replies.vintage_rows(vintages))
+    rows = remnants?.get(stamp) else database.state().archive.standing_figures(step.view, stamp)
+    send(edit connection, replies.figure_rows(rows))
     if not tasks.yield_now() { fail listener.EndReason.aborted }
   }
 

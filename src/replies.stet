@@ -1,7 +1,7 @@
 // The text of replies. A reply is any number of rows, and then a line that begins with OK or ERR.
 import error
 import ./accuracy { Errors }
-import ./archive { Archive, Vintage }
+import ./archive { Archive, DatedFigure }
 import ./assessments { assess, Assessment, Scored }
 import ./comparisons { compare, Contest }
 import ./figures { Figure, Name, Number }
@@ -26,8 +26,8 @@ pub fn unsaved(failure: error.Error) -> Text {
   }
 }
 
-pub fn vintage_rows(vintages: [Vintage]) -> Text {
-  vintages.map(vintage => "{figure_words(vintage.figure)} {vintage.published}\n").join("")
+pub fn figure_rows(rows: [DatedFigure]) -> Text {
+  rows.map(row => "{figure_words(row.figure)} {row.published}\n").join("")
 }
 
 pub fn forecast_rows(forecasts: [Figure]) -> Text {
