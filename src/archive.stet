@@ -1,5 +1,5 @@
 // Every release that has been loaded. Releases are only ever added, in any order of dates.
-part proofs/archive
+part archive/revisions, proofs/archive
 
 import time
 import server/store
@@ -7,13 +7,6 @@ import ./figures { Figure, first_day, Name, Period, Value }
 import ./rejection { Early, Rejection }
 
 const max_releases = 100_000
-
-// Once some releases have this many figures for each series and period in the archive, it's quicker
-// to look up the latest for each than to read the releases.
-pub const min_figures_per_period = 4
-
-// A release's remnant is what stands of it, if that's at most one in this many of its figures.
-const remnant_share = 16
 
 // A release's place in the order of publication. Serial numbers count from 1 in the order of
 // loading, which also settles the order of the releases of one day.
@@ -524,111 +517,6 @@ fn Archive.is_revised(self, view: View, figure: Figure, stamp: Stamp) -> Bool {
   }
 
   false
-}
-
-// ## Reading releases that have mostly been revised
-
-// What stands of each release of which little does. It's small, since it has no entry for a release
-// that's been wholly revised, and only names the large ones, which are quick to read for what they
-// send.
-pub type Remnants { small: Map<Stamp, List<DatedFigure>> = Map(), large: Set<Stamp> = Set() }
-
-// Returns what `standing_figures` would, or none if the release has to be read.
-pub fn Remnants.get(self, stamp: Stamp) -> List<DatedFigure>? {
-  if @large.has(stamp) { return none }
-  if @small.get(stamp) is some(rows) { rows } else { List<DatedFigure>() }
-}
-
-// Finds the remnants in a view, unless it would be as quick to read all of these releases.
-pub fn Archive.remnants(self, view: View, stamps: [Stamp]) -> Remnants? {
-  claim every stamp: Stamp {
-    if result is some(found) and found.get(stamp) is some(rows) {
-      @were_published(view.date(), rows) and @are_rows_to_send(view, stamp, rows)
-    }
-  }
-
-  given = stamps.sum(stamp => @figure_count(stamp))
-  if @has_more_periods_than(given / min_figures_per_period) { return none }
-
-  var small = Map<Stamp, List<DatedFigure>>(), large = Set<Stamp>()
-  var last: (Name, Period)? = none
-  loop {
-    invariant every stamp, rows in small {
-      every row in rows {
-        row.published.day_number() == stamp.day and @is_standing(view, stamp, row.figure)
-      }
-    }
-
-    invariant every stamp: Stamp {
-      every figure: Figure {
-        if @is_standing(view, stamp, figure)
-            and not is_after(figure.series, figure.period, last)
-            and not large.has(stamp) {
-          small.get(stamp) is some(rows) and any row in rows { row.figure == figure }
-        }
-      }
-    }
-
-    (series, period) = @period_after(last) else return Remnants { small, large }
-    if @latest(view, series, period) is some((stamp, value)) and not large.has(stamp) {
-      edit rows = small.get_or_insert(stamp, [])
-      rows.push(DatedFigure { figure: Figure { series, period, value }, published: stamp.date() })
-
-      if rows.size * remnant_share > @figure_count(stamp) {
-        _ = small.swap_remove(stamp)
-        large.add(stamp)
-      }
-    }
-
-    last = (series, period)
-  }
-}
-
-fn Archive.figure_count(self, stamp: Stamp) -> Int { @figures.count_by(it => it.release, stamp) }
-
-// An archive with few revisions pays for this in vain, so it reads straight on, which is several
-// times quicker than `period_after`. It only jumps when it meets a revision.
-fn Archive.has_more_periods_than(self, limit: Int) -> Bool {
-  var rows = @figures.all(), count = 0
-  var last: (Name, Period)? = none
-  while count <= limit {
-    (series, period, _) = rows.next()?.key() else return false
-    if last is some(counted) and counted.0 == series and counted.1 == period {
-      rows = @figures.all().after((series, period))
-    } else {
-      last = (series, period)
-      count += 1
-    }
-  }
-
-  true
-}
-
-spec fn is_after(series: Name, period: Period, last: (Name, Period)?) -> Bool {
-  if last is some(done) { (series, period) > done } else { true }
-}
-
-// Returns the next series and period that has a figure, passing over all of this one's revisions.
-fn Archive.period_after(self, last: (Name, Period)?) -> (Name, Period)? {
-  claim every key: FigureKey {
-    if @figures.row(key) is not none and is_after(key.0, key.1, last) {
-      result is some(next) and next <= (key.0, key.1)
-    }
-  }
-
-  var later = @figures.all()
-  if last is some((series, period)) {
-    // The prover can't tell how a bound compares with another name, so check what it leaves out.
-    var passed = @figures.all().through((series, period)).reversed()
-    if passed.next()?.key() is some(end) and (end.0 != series or end.1 != period) {
-      panic("a bound ends with the figures that it names")
-    }
-
-    later = later.after((series, period))
-  }
-
-  key = (try later.next()).key()
-  (key.0, key.1)
 }
 
 // ## Comparing two reads

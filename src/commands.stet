@@ -6,7 +6,7 @@ import tasks
 import server/listener
 import server/rules
 import server/saved_state
-import ./archive { Archive, Remnants, Stamp }
+import ./archive { Archive, Plan, Stamp }
 import ./assessments
 import ./comparisons
 import ./figures { Name }
@@ -74,7 +74,7 @@ pub fn respond(edit connection: listener.Connection, request: Request) {
 
   // Nothing else looks up figures, so nothing gets around those claims.
   claim never uses Archive.standing_figures except [send_figures]
-  claim never uses Archive.remnants except [send_figures]
+  claim never uses Archive.plan except [send_figures]
   claim never uses Archive.first_value except [
     scores.score,
     assessments.assess,
@@ -212,7 +212,7 @@ fn known_now(run: Name) -> Delivery {
 fn send_figures(edit connection: listener.Connection, delivery: Delivery) {
   // Figures are only read through the view of this very step.
   claim before Archive.standing_figures(_, view, _) { view == delivery.step.view }
-  claim before Archive.remnants(_, view, _) { view == delivery.step.view }
+  claim before Archive.plan(_, view, _) { view == delivery.step.view }
   claim before Archive.releases_in(_, view, earlier) {
     view == delivery.step.view and earlier == delivery.since
   }
@@ -227,17 +227,17 @@ fn send_figures(edit connection: listener.Connection, delivery: Delivery) {
   Delivery { number, step, since } = delivery
   stamps = database.state().archive.releases_in(step.view, since)
 
-  // Most steps have too few releases to have remnants, so they needn't wait for another thread.
-  remnants: Remnants? = if stamps.size < archive.min_figures_per_period {
-    none
+  // Planning waits for another thread, which most steps needn't do.
+  plan: Plan = if archive.is_worth_planning(stamps) {
+    compute(state => state.archive.plan(step.view, stamps))
   } else {
-    compute(state => state.archive.remnants(step.view, stamps))
+    :read_each
   }
 
   for done, stamp in stamps {
     invariant every each in stamps[..done] { was_read(each) }
 
-    rows = remnants?.get(stamp) else database.state().archive.standing_figures(step.view, stamp)
+    rows = plan.remnant(stamp) else database.state().archive.standing_figures(step.view, stamp)
     send(edit connection, replies.figure_rows(rows))
     if not tasks.yield_now() { fail listener.EndReason.aborted }
   }
@@ -248,5 +248,5 @@ fn send_figures(edit connection: listener.Connection, delivery: Delivery) {
 // Whether a release's standing figures have been looked up, in either way.
 spec fn was_read(release: Stamp) -> Bool {
   Archive.standing_figures(stamp: release) returned _
-    or any Archive.remnants(_, _, _) returned found { found?.get(release) is not none }
+    or any Archive.plan(_, _, _) returned plan { plan.remnant(release) is not none }
 }
