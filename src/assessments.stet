@@ -3,15 +3,15 @@
 import ./archive { Archive, View }
 import ./figures { Figure, Name }
 import ./forecasts { Forecast, Group, made_at, Seen }
+import ./outcomes { is_outcome, Outcome, OutcomeErrors, Outcomes }
 import ./runs { Runs }
-import ./scores { is_outcome, Outcome, Outcomes, SeriesScore }
 
 type Verdict = scored(Outcome) | waiting | superseded
 pub data Scored { forecast: Forecast, outcome: Outcome }
 data Entry { forecast: Forecast, verdict: Verdict }
 
 pub type Assessment {
-  pub readonly by_group: Map<Group, SeriesScore> = Map(),
+  pub readonly by_group: Map<Group, OutcomeErrors> = Map(),
   pub readonly listed: List<Scored> = [],  // This stays empty unless `keeps_list` is set.
   keeps_list: Bool,
   pub readonly scored: Size = 0,
@@ -147,9 +147,7 @@ fn Assessment.add(edit self, forecast: Forecast, verdict: Verdict) {
   @entries = proof_only(@entries + [Entry { forecast, verdict }])
   match verdict {
     :scored(outcome) => {
-      edit errors = @by_group.get_or_insert(forecast.group(), SeriesScore {})
-      errors.first.add(forecast.value, outcome.first)
-      errors.latest.add(forecast.value, outcome.latest)
+      @by_group.get_or_insert(forecast.group(), OutcomeErrors {}).add(forecast.value, outcome)
       if @keeps_list { @listed.push(Scored { forecast, outcome }) }
       @scored += 1
     }

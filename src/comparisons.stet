@@ -5,8 +5,8 @@ import ./accuracy { Errors }
 import ./archive { Archive, View }
 import ./figures { Name, Period, Value }
 import ./forecasts { Forecast, Group, made_at, Seen, Target }
+import ./outcomes { is_outcome, Outcome, Outcomes }
 import ./runs { Run, Runs }
-import ./scores { is_outcome, Outcome, Outcomes }
 
 // How one run did against the other.
 pub data Side { errors: Errors = Errors.new(), closer: Size = 0 }
