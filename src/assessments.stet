@@ -100,7 +100,7 @@ pub fn assess(runs: Runs, name: Name, only: Name?, archive: Archive) -> Assessme
   claim succeeds == (runs.step_count(name) > 0)
 
   run = runs.run(name)
-  view = runs.step_of(name, run, run.step).view
+  view = runs.current_step(name, run).view
   var outcomes = Outcomes.new(archive, view)
   var seen = Seen.new(), total = Assessment { keeps_list: only is not none }
   for number in reverse 0..run.step + 1 {

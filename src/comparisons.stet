@@ -110,8 +110,8 @@ pub fn compare(runs: Runs, name_a: Name, name_b: Name, archive: Archive) -> Comp
 
   a = Entrant { name: name_a, run: runs.run(name_a) }
   b = Entrant { name: name_b, run: runs.run(name_b) }
-  view_a = runs.step_of(a.name, a.run, a.run.step).view
-  view_b = runs.step_of(b.name, b.run, b.run.step).view
+  view_a = runs.current_step(a.name, a.run).view
+  view_b = runs.current_step(b.name, b.run).view
   view = view_a.intersection(view_b)
   dates_b = own_steps(runs, b, a)
 

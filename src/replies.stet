@@ -63,12 +63,11 @@ pub fn history(runs: Runs, name: Name) -> Text {
 }
 
 pub fn score(runs: Runs, name: Name, archive: Archive) -> Text {
-  // The run and its pending forecasts are copied only a few times, however many steps it has.
-  claim Runs.run.calls.size <= 4
+  // The run and its pending forecasts are copied twice, however many steps it has.
+  claim Runs.run.calls.size <= 2
 
-  number = runs.run(name).step
-  step = runs.step(name, number)
   total = scores.score(runs, name, archive)
+  (number, step) = place_of(runs, name)
 
   latest = latest_word(step.event is :finish)
   var rows = ""
@@ -137,9 +136,15 @@ fn in_order(take groups: List<Group>) -> List<Group> {
   groups
 }
 
-fn has_finished(runs: Runs, name: Name) -> Bool {
+// Returns a run's current step and its number, without holding on to the copy of the run.
+fn place_of(runs: Runs, name: Name) -> (Size, Step) {
   run = runs.run(name)
-  runs.step_of(name, run, run.step).event is :finish
+  (run.step, runs.current_step(name, run))
+}
+
+fn has_finished(runs: Runs, name: Name) -> Bool {
+  (_, step) = place_of(runs, name)
+  step.event is :finish
 }
 
 // Until a run has finished, the latest figures that it has may yet be revised.

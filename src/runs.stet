@@ -280,7 +280,7 @@ pub proof fn new_runs_are_valid() {
 pub fn Runs.names(self) -> List<Name> { @runs.all().keys() }
 
 // Returns a copy of the run, with all of its pending forecasts. So to read many of its steps, call
-// this once, and pass the result to `step_of` and `forecasts_of`.
+// this once, and pass the result to `step_of`, `current_step` and `forecasts_of`.
 pub fn Runs.run(self, name: Name) -> Run { @runs.get(name) else fail Rejection.missing }
 
 pub fn Runs.step(self, name: Name, number: Size) -> Step {
@@ -298,6 +298,14 @@ pub fn Runs.step_of(self, name: Name, run: Run, number: Size) -> Step {
 
   if number > run.step { fail Rejection.ahead }
   @steps.get(run.key(name, number)) else panic("a step is kept while any run has it")
+}
+
+pub fn Runs.current_step(self, name: Name, run: Run) -> Step {
+  proved require @holds(name, run)
+
+  claim succeeds and @current(name) == some(result)
+
+  @step_of(name, run, run.step)
 }
 
 // Returns what a step added to what the run knew.
@@ -437,7 +445,7 @@ pub fn Runs.acknowledge(
   if number > run.step { fail Rejection.ahead }
   if number < run.step { fail Rejection.locked }
 
-  Step { event, view, .. } = @step(name, number)
+  Step { event, view, .. } = @current_step(name, run)
   if event is :finish { fail Rejection.finished }
   if forecasts.any(
     forecast => archive.first_value(view, forecast.series, forecast.period) is not none
@@ -484,7 +492,7 @@ pub fn Runs.advance(edit self, name: Name, number: Size, archive: Archive) {
   if number > run.step { fail Rejection.ahead }
   if number < run.step { return }
 
-  current = @step(name, number)
+  current = @current_step(name, run)
   if current.event is :finish { fail Rejection.finished }
   if run.pending.is_empty() { fail Rejection.unacknowledged }
   (view, release) = archive.next_view(current.view) else fail Rejection.end
@@ -508,7 +516,7 @@ pub fn Runs.finish(edit self, name: Name, archive: Archive) {
   claim @leaves_others(old self, name)
 
   run = @run(name)
-  current = @step(name, run.step)
+  current = @current_step(name, run)
   view = archive.final_view(current.view)
   if current.event is :finish {
     if view == current.view { return }

@@ -47,7 +47,7 @@ spec fn Entry.error(self, series: Name, figure: Value?) -> [Int] {
 pub fn score(runs: Runs, name: Name, archive: Archive) -> Score {
   // Figures are only read through the view of a step that this run has received.
   claim before outcome_in(_, used, _, _) {
-    any Runs.step(_, run, _) returned received { run == name and received.view == used }
+    any Runs.current_step(_, asked, _) returned received { asked == name and received.view == used }
   }
 
   // **Scores.** Each of the run's forecasts is counted once, against what its current step knows.
@@ -64,7 +64,7 @@ pub fn score(runs: Runs, name: Name, archive: Archive) -> Score {
   claim succeeds == (runs.step_count(name) > 0)
 
   run = runs.run(name)
-  view = runs.step(name, run.step).view
+  view = runs.current_step(name, run).view
 
   var outcomes = Outcomes.new(archive, view)
   var total = Score {}

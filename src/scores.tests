@@ -2,6 +2,7 @@ import tasks
 import time
 import ./assessments { assess }
 import ./comparisons { compare }
+import ./figures { Period }
 
 test "scoring and comparing take little memory, however many periods a run has forecast" {
   var releases = Archive.new(), runs = Runs.new()
@@ -11,7 +12,7 @@ test "scoring and comparing take little memory, however many periods a run has f
   }
 
   for step in 0..100 {
-    period: figures.Period = "{1900 + step}"
+    period: Period = "{1900 + step}"
     published = List.filled_by(500, at => Figure { series: "s{at}", period, value: 1 })
     forecasts = List.filled_by(1_000, at => Figure { series: "s{at}", period, value: 3 })
     _ = releases.load(time.Date { year: 1901 + step, month: 1, day: 1 }, "annual", published)
