@@ -68,12 +68,10 @@ pub fn score(runs: Runs, name: Name, archive: Archive) -> Text {
 
   total = scores.score(runs, name, archive)
   (number, step) = place_of(runs, name)
-
-  latest = latest_word(step.event is :finish)
+  is_finished = step.event is :finish
   var rows = ""
   for (series, errors) in total.by_series.pairs() {
-    rows.add("{series} first {accuracy_words(errors.first)}\n")
-    rows.add("{series} {latest} {accuracy_words(errors.latest)}\n")
+    add_row_pair(edit rows, series, errors.first, errors.latest, is_finished, accuracy_words)
   }
 
   rows + ok("{step_words(number, step)} scored={total.scored} waiting={total.waiting}")
@@ -84,12 +82,12 @@ pub fn horizons(runs: Runs, name: Name, archive: Archive) -> Text {
   claim Runs.run.calls.size <= 2
 
   total = assess(runs, name, none, archive)
-  latest = latest_word(has_finished(runs, name))
+  is_finished = has_finished(runs, name)
   var rows = ""
   for group in in_order(total.by_group.keys()) {
     errors = total.by_group[group]
-    rows.add("{group_words(group)} first {accuracy_words(errors.first)}\n")
-    rows.add("{group_words(group)} {latest} {accuracy_words(errors.latest)}\n")
+    heading = group_words(group)
+    add_row_pair(edit rows, heading, errors.first, errors.latest, is_finished, accuracy_words)
   }
 
   rows + ok(count_words(total))
@@ -120,15 +118,28 @@ pub fn comparison(runs: Runs, a: Name, b: Name, archive: Archive) -> Text {
   claim Runs.run.calls.size <= 4
 
   total = compare(runs, a, b, archive)
-  latest = latest_word(has_finished(runs, a) and has_finished(runs, b))
+  is_finished = has_finished(runs, a) and has_finished(runs, b)
   var rows = ""
   for group in in_order(total.by_group.keys()) {
     contests = total.by_group[group]
-    rows.add("{group_words(group)} first {contest_words(contests.first)}\n")
-    rows.add("{group_words(group)} {latest} {contest_words(contests.latest)}\n")
+    heading = group_words(group)
+    add_row_pair(edit rows, heading, contests.first, contests.latest, is_finished, contest_words)
   }
 
   rows + ok("scored={total.scored} waiting={total.waiting}")
+}
+
+// Adds the row for a result against the first figures, and then the one against the latest.
+fn add_row_pair<T>(
+  edit rows: Text,
+  heading: Str,
+  first: T,
+  latest: T,
+  is_finished: Bool,
+  words: fn(T) -> Text,
+) {
+  rows.add("{heading} first {words(first)}\n")
+  rows.add("{heading} {latest_word(is_finished)} {words(latest)}\n")
 }
 
 fn in_order(take groups: List<Group>) -> List<Group> {
