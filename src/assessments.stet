@@ -81,8 +81,14 @@ spec fn counts_only_first(entries: [Entry]) -> Bool {
 }
 
 // Assesses all of a run's forecasts, or only those of one series. The scored ones are listed only
-// for one series, since a list of them all could take more memory than the run does.
-pub fn assess(runs: Runs, name: Name, only: Name?, archive: Archive) -> Assessment {
+// on request, since a list of them all could take more memory than the run does.
+pub fn assess(
+  runs: Runs,
+  name: Name,
+  only: Name?,
+  archive: Archive,
+  keeps_list: Bool = false,
+) -> Assessment {
   // **Horizons.** Each forecast that's asked about has one entry, with the latest step's first.
   claim if succeeds {
     result.entries.map(entry => entry.forecast.figure())
@@ -96,13 +102,13 @@ pub fn assess(runs: Runs, name: Name, only: Name?, archive: Archive) -> Assessme
     }
   }
 
-  claim if succeeds and only is not none { result.listed == all_scored(result.entries) }
+  claim if succeeds and keeps_list { result.listed == all_scored(result.entries) }
   claim succeeds == (runs.step_count(name) > 0)
 
   run = runs.run(name)
   view = runs.current_step(name, run).view
   var outcomes = Outcomes.new(archive, view)
-  var seen = Seen.new(), total = Assessment { keeps_list: only is not none }
+  var seen = Seen.new(), total = Assessment { keeps_list }
   for number in reverse 0..run.step + 1 {
     invariant total.entries.map(entry => entry.forecast.figure())
       == given_since(runs, name, number).filter(figure => is_wanted(figure, only))

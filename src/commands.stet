@@ -66,8 +66,12 @@ pub fn respond(edit connection: listener.Connection, request: Request) {
   }
 
   claim before scores.score(_, run, _) { request == :score(run) }
-  claim before assessments.assess(_, run, only, _) {
-    if only is some(series) { request == :errors(run, series) } else { request == :horizons(run) }
+  claim before assessments.assess(_, run, only, _, keeps_list) {
+    if only is some(series) {
+      request == :errors(run, series) and keeps_list
+    } else {
+      request == :horizons(run) and not keeps_list
+    }
   }
 
   claim before comparisons.compare(_, a, b, _) { request == :compare(a, b) }

@@ -97,7 +97,7 @@ pub fn error_list(runs: Runs, name: Name, series: Name, archive: Archive) -> Tex
   // The run and its pending forecasts are copied twice, however many steps it has.
   claim Runs.run.calls.size <= 2
 
-  total = assess(runs, name, series, archive)
+  total = assess(runs, name, series, archive, keeps_list: true)
   latest = latest_word(has_finished(runs, name))
   sorted = total.listed.sorted_by(
     it => (Int(it.forecast.horizon.unit), it.forecast.horizon.ahead, it.forecast.period[..])
