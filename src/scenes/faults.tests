@@ -38,6 +38,21 @@ test "a release isn't delivered while the forecasts can't be locked on disk" {
   })
 }
 
+test "a write that the disk fails is told whether it may have been saved, and nothing follows it" {
+  (fault, line) = each(
+    (
+      scenarios.DiskFault.full,
+      "unsaved the server can't save that now, and nothing has changed; removing runs frees room",
+    ),
+    (scenarios.DiskFault.error, "unsure that may or may not have been saved"),
+  )
+  with_server(() => {
+    set_disk_fault(fault)
+    reply = write_bytes("client", "START a 2024-01-01\nRUNS\n", 10s)
+    expect reply.bytes().utf8_lossy() == "ERR {line}\n" and reply.is_closed()
+  })
+}
+
 test "another client can't read a step that's still being saved, and a shutdown waits for it" {
   with_server(() => {
     start_after_january()
