@@ -17,9 +17,7 @@ import ./replies
 import ./runs { Delivery, Runs }
 import ./scores
 import ./state { database, State }
-
-const max_read_ahead = 64 << 20
-const max_write_size = 16 << 10
+import ./wire { send }
 
 pub fn respond(edit connection: listener.Connection, request: Request) {
   // A change is only made for a request that asks for it, and with what that request says.
@@ -178,19 +176,6 @@ fn change<T: Copy + Owned>(
   apply: pure fn(edit State) -> T fails Rejection | Early uses nothing,
 ) -> T {
   database.change(rules.no_caller(), (state, _) => apply(edit state))
-}
-
-// Sends text at once. A client may write a whole file of requests before it reads any reply, so
-// this goes on reading while it waits, or each side would wait for the other.
-pub fn send(edit connection: listener.Connection, text: Str) {
-  // The listener would split a long text anywhere, and ERR memory could then follow half a row.
-  var rest = text.bytes
-  while not rest.is_empty() {
-    end = rest.first_items(max_write_size).find_last('\n')
-      else panic("a reply is made of short lines")
-    connection.send_while_reading(rest[..end + 1], max_read_ahead)
-    rest = rest[end + 1..]
-  }
 }
 
 fn send_report(

@@ -10,10 +10,12 @@ import tasks
 import server/listener
 import server/mailbox
 import server/saved_state
+import ./endings
 import ./removals
 import ./runs { Runs }
 import ./state { database }
 import ./talk
+import ./wire
 
 data Options is cli.Cli {
   port: net.Port,   // where to listen, on this machine
@@ -43,10 +45,10 @@ fn serve(port: net.Port) {
   has_listened = listener.serve(
     "127.0.0.1",
     port,
-    talk.options,
+    wire.options,
     number => Console.line("listening on 127.0.0.1:{number}"),
     connection => talk.handle_connection(edit connection),
-    talk.send_goodbye,
+    endings.send_goodbye,
   )
   if not has_listened { tasks.quit(1) }
 }

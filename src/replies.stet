@@ -1,5 +1,4 @@
 // The text of replies. A reply is any number of rows, and then a line that begins with OK or ERR.
-import error
 import ./accuracy { Errors }
 import ./archive { Archive, DatedFigure }
 import ./assessments { assess, Assessment, Scored }
@@ -16,14 +15,6 @@ pub fn rejected(reason: Rejection) -> Text { "ERR {reason.name} {reason.explanat
 
 pub fn early(figure: Figure) -> Text {
   "ERR early {Rejection.early.explanation}: {figure.series} {figure.period}\n"
-}
-
-pub fn unsaved(failure: error.Error) -> Text {
-  if failure.had_no_effect() {
-    "ERR unsaved the server can't save that now, and nothing has changed; removing runs frees room\n"
-  } else {
-    "ERR unsure that may or may not have been saved\n"
-  }
 }
 
 pub fn figure_rows(rows: [DatedFigure]) -> Text {
