@@ -1,5 +1,6 @@
-// Runs, and the steps that each has taken through the archive.
-part runs/removing, runs/soundness, proofs/soundness
+// Runs, and the steps that each has taken through the archive. runs/terms.stet explains the terms
+// that the claims use.
+part runs/removing, runs/soundness, runs/terms, proofs/soundness
 
 import crc
 import time
@@ -72,140 +73,7 @@ pub Runs is store.Tables { steps as store.key_version(2, by: upgrade_key) }
 
 fn upgrade_key(key: (Name, Size)) -> StepKey? { (RunId { name: key.0, serial: 0 }, key.1) }
 
-pub spec fn Runs.holds(self, name: Name, run: Run) -> Bool { @runs.row(name) == some(run) }
-
-// The step that a run has received under a number, if it has.
-pub spec fn Runs.received(self, name: Name, number: Size) -> Step? {
-  run = @runs.row(name) else return none
-  if number > run.step { none } else { @steps.row(run.key(name, number)) }
-}
-
-// The last step that a run has received.
-pub spec fn Runs.current(self, name: Name) -> Step? {
-  run = @runs.row(name) else return none
-  @received(name, run.step)
-}
-
-// The forecasts that a run has for a step, which are pending at its current one and locked before.
-pub spec fn Runs.given(self, name: Name, number: Int) -> [Figure] {
-  run = @runs.row(name) else return []
-  if number == run.step { return run.pending }
-  if 0 <= number < run.step and @received(name, number + 1) is some(next) {
-    next.earned_by
-  } else {
-    []
-  }
-}
-
-// A run's forecasts for its first `count` steps.
-pub spec fn Runs.all_given(self, name: Name, count: Int) -> [Figure] {
-  if count <= 0 { [] } else { @all_given(name, count - 1) + @given(name, count - 1) }
-}
-
-// Whether two runs read their forecasts for a step from the very same place.
-pub spec fn Runs.share_ack(self, name: Name, other: Name, number: Size) -> Bool {
-  @runs.row(name) is some(one)
-    and @runs.row(other) is some(two)
-    and one.forecaster(name, number) == two.forecaster(other, number)
-}
-
-pub spec fn Runs.step_count(self, name: Name) -> Int {
-  if @runs.row(name) is some(run) { run.step + 1 } else { 0 }
-}
-
-// Whether every run that's still there has each step that it had, including the forecasts that
-// earned it. Each change claims which runs it leaves there.
-pub spec fn Runs.keeps_history(self, before: Runs) -> Bool {
-  every name: Name {
-    every number: Size {
-      if @runs.row(name) is not none and before.received(name, number) is some(step) {
-        @received(name, number) == some(step)
-      }
-    }
-  }
-}
-
-// Whether a run will have no ACK in common with any other, from this step to the last that a Size
-// can count.
-spec fn Runs.is_alone_from(self, name: Name, first: Size) -> Bool {
-  every other: Name {
-    every number: Size {
-      if other != name and first <= number < 1 << 56 { not @share_ack(name, other, number) }
-    }
-  }
-}
-
 pub fn Runs.new() -> Runs { Runs {} }
-
-// Whether each run that moved took one step, which locked the forecasts that it had given. Only a
-// finished run can move without any, and then it's still finished.
-pub spec fn Runs.earns_each_step(self, before: Runs) -> Bool {
-  every name: Name {
-    if before.runs.row(name) is some(was)
-        and @runs.row(name) is some(run)
-        and run.step != was.step {
-      was_finished = before.received(name, was.step)?.event == :finish
-      run.step == was.step + 1
-        and @received(name, run.step) is some(step)
-        and step.earned_by == was.pending
-        and run.pending.is_empty()
-        and if was_finished { step.event is :finish } else { not was.pending.is_empty() }
-    }
-  }
-}
-
-// Whether every run has all of its steps, each with a view that goes as far as the earlier ones.
-pub spec fn Runs.is_valid(self) -> Bool {
-  every name: Name {
-    every number: Size {
-      if @runs.row(name) is some(run) and number <= run.step {
-        @received(name, number) is some(step) and every earlier: Size {
-          if earlier <= number and @received(name, earlier) is some(past) {
-            past.view.is_within(step.view)
-          }
-        }
-      }
-    }
-  }
-}
-
-// Whether every other run is at the same step, with the same pending forecasts.
-spec fn Runs.leaves_others(self, before: Runs, name: Name) -> Bool {
-  every other: Name { other == name or @runs.row(other) == before.runs.row(other) }
-}
-
-// Whether the run is at this step, with these forecasts pending.
-spec fn Runs.is_at(self, name: Name, number: Int, pending: [Figure]) -> Bool {
-  @runs.row(name) is some(run) and run.step == number and run.pending == pending
-}
-
-spec fn Runs.has_room_for(self, name: Name) -> Bool {
-  @runs.row(name) is none and @runs.count_in(:all) < 100_000
-}
-
-// Whether no step's view has room for a release that has yet to be loaded.
-pub spec fn Runs.fits(self, archive: Archive) -> Bool {
-  every name: Name {
-    every number: Size {
-      if @received(name, number) is some(step) { step.view.loaded <= archive.release_count() }
-    }
-  }
-}
-
-// Whether every step of every run has the same figures in both archives.
-pub spec fn Runs.sees_no_change(self, before: Archive, after: Archive) -> Bool {
-  every name: Name {
-    every number: Size {
-      if @received(name, number) is some(step) { after.looks_like(before, step.view) }
-    }
-  }
-}
-
-pub proof fn new_runs_are_valid() {
-  claim Runs.new().is_valid()
-  claim Runs.new().is_forest()
-  claim Runs.new().fits(Archive.new())
-}
 
 // ## Reading
 
