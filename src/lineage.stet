@@ -1,5 +1,10 @@
 // Which run stores each step of a run's history. A branch has no copy of the steps that it shares
 // with its parent, but reads the very same ones.
+//
+// A `Stretch` is what's saved. It's as small as it can be, so it only makes sense in its place in a
+// lineage, and a run's own steps have none. A `Span` is worked out from those and never saved. It
+// makes sense by itself, so that runs/soundness.stet can compare what different runs have from one
+// owner.
 import bytes { Bytes }
 import ./figures { Name }
 

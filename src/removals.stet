@@ -13,9 +13,9 @@ import ./runs { Runs }
 import ./state { database }
 
 pub type Job = remove(Name) | sweep
-pub type Outcome = saved | rejected(Rejection) | unsaved(error.Error)
+pub type JobResult = saved | rejected(Rejection) | unsaved(error.Error)
 
-pub shared port Jobs = mailbox.Mailbox<Job, Outcome>
+pub shared port Jobs = mailbox.Mailbox<Job, JobResult>
 
 // This has to run beside the listener. Under that, or in `tasks.isolated`, it would be limited just
 // as a connection is.
@@ -41,8 +41,8 @@ pub fn sweep() {
 }
 
 fn ask(job: Job) {
-  claim before mailbox.call<Job, Outcome>(_, sent, _) { sent == job }
-  claim if succeeds { mailbox.call<Job, Outcome>(_, _, _) returned :saved }
+  claim before mailbox.call<Job, JobResult>(_, sent, _) { sent == job }
+  claim if succeeds { mailbox.call<Job, JobResult>(_, _, _) returned :saved }
 
   match mailbox.call(Jobs, job) {
     :saved => {}
@@ -51,7 +51,7 @@ fn ask(job: Job) {
   }
 }
 
-fn carry_out(job: Job) -> Outcome {
+fn carry_out(job: Job) -> JobResult {
   // Only the run that was named is removed, and that's confirmed only once it has been saved.
   claim before Runs.remove(_, run) { job == :remove(run) }
   claim if result is :saved and job is :remove(_) {

@@ -103,7 +103,7 @@ type Damage =
   | needed_leftover
   | inherited_leftover
 
-test "runs that could lose a step aren't sound, however many groups they're checked in" {
+test "runs that could lose a step aren't sound, however many shards they're checked in" {
   var releases = Archive.new()
   for name in ["first", "second"] {
     figure = Figure { series: "cpi", period: "2023", value: 1 }

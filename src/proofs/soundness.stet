@@ -30,9 +30,9 @@ spec fn Run.agrees_with(self, name: Name, number: Size, best: Span) -> Bool {
     }
 }
 
-spec fn Runs.run_agrees(self, name: Name, group: Group, longest: Map<RunId, Span>) -> Bool {
+spec fn Runs.run_agrees(self, name: Name, shard: Shard, longest: Map<RunId, Span>) -> Bool {
   every number: Size {
-    if @runs.row(name) is some(run) and group.has(run.key(name, number).0) {
+    if @runs.row(name) is some(run) and shard.has(run.key(name, number).0) {
       longest.get(run.key(name, number).0) is some(best)
         and run.agrees_with(name, number, best)
         and best.owner.serial <= @last_serial

@@ -7,12 +7,12 @@ part of runs
 
 const bytes_per_owner = 512
 
-// One of `count` groups of owners, which are checked one after another.
-data Group { number: Size, count: Size } where count > 0
+// The owners are divided into `count` shards, which are checked one after another to save memory.
+data Shard { number: Size, count: Size } where count > 0
 
-fn Group.has(self, owner: RunId) -> Bool { group_of(owner, @count) == @number }
+fn Shard.has(self, owner: RunId) -> Bool { shard_of(owner, @count) == @number }
 
-fn group_of(owner: RunId, count: Size) -> Size {
+fn shard_of(owner: RunId, count: Size) -> Size {
   require count > 0
 
   claim result < count
@@ -31,26 +31,26 @@ pub fn Runs.is_sound(self, archive: Archive, memory: Int) -> Bool {
   for number in 0..count {
     invariant number == 0 or @has_no_future_leftover()
     invariant every owner: RunId {
-      if group_of(owner, count) < number { @is_sound_for(owner, archive) }
+      if shard_of(owner, count) < number { @is_sound_for(owner, archive) }
     }
 
-    if not @is_group_sound(Group { number, count }, archive) { return false }
+    if not @is_shard_sound(Shard { number, count }, archive) { return false }
   }
 
   proof owners_are_enough(self, archive)
   true
 }
 
-fn Runs.is_group_sound(self, group: Group, archive: Archive) -> Bool {
+fn Runs.is_shard_sound(self, shard: Shard, archive: Archive) -> Bool {
   claim if result { @has_no_future_leftover() }
   claim if result {
     every owner: RunId {
-      if group.has(owner) { @is_sound_for(owner, archive) }
+      if shard.has(owner) { @is_sound_for(owner, archive) }
     }
   }
 
-  longest = @longest_spans(group)
-  @runs_agree(group, longest)
+  longest = @longest_spans(shard)
+  @runs_agree(shard, longest)
     and @leftovers_are_apart(longest)
     and longest.all((_, span) => @has_steps(span, archive))
 }
@@ -64,11 +64,11 @@ fn Run.spans(self, name: Name) -> List<Span> {
 }
 
 // A run's own span is taken in place of any other, since nobody can have more of its steps.
-fn Runs.longest_spans(self, group: Group) -> Map<RunId, Span> {
+fn Runs.longest_spans(self, shard: Shard) -> Map<RunId, Span> {
   var longest = Map<RunId, Span>()
   for row in @runs.all() {
     for span in row.value().spans(row.key()) {
-      if not group.has(span.owner) { continue }
+      if not shard.has(span.owner) { continue }
       edit best = longest.get_or_insert(span.owner, span)
       if span.is_own or (not best.is_own and span.last > best.last) { best = span }
     }
@@ -77,19 +77,19 @@ fn Runs.longest_spans(self, group: Group) -> Map<RunId, Span> {
   longest
 }
 
-fn Runs.runs_agree(self, group: Group, longest: Map<RunId, Span>) -> Bool {
+fn Runs.runs_agree(self, shard: Shard, longest: Map<RunId, Span>) -> Bool {
   claim if result {
-    every name: Name { @run_agrees(name, group, longest) }
+    every name: Name { @run_agrees(name, shard, longest) }
   }
 
   for row in @runs.all() {
     invariant every name: Name {
-      _rest.rows_left().get(name) is not none or @run_agrees(name, group, longest)
+      _rest.rows_left().get(name) is not none or @run_agrees(name, shard, longest)
     }
 
     if not row.value()
         .spans(row.key())
-        .all(span => not group.has(span.owner) or @agrees(span, longest)) {
+        .all(span => not shard.has(span.owner) or @agrees(span, longest)) {
       return false
     }
   }
