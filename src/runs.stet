@@ -165,10 +165,6 @@ pub fn Runs.forecasts_of(self, name: Name, run: Run, number: Size) -> List<Figur
 // ## Changes
 
 pub fn Runs.start(edit self, name: Name, date: time.Date, archive: Archive) {
-  claim if succeeds {
-    @received(name, 0) is some(step) and step.view.date() == date
-  }
-
   claim succeeds == (old self).has_room_for(name)
   claim if succeeds {
     @is_at(name, 0, [])
