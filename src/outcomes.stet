@@ -58,7 +58,8 @@ pub fn Outcomes.find(edit self, series: Name, period: Period) -> Outcome? {
 // The errors of some forecasts, against each of their outcomes' two figures.
 pub data OutcomeErrors { first: Errors = Errors.new(), latest: Errors = Errors.new() }
 
-pub fn OutcomeErrors.add(edit self, forecast: Value, outcome: Outcome) {
+// Without `inline`, the proof of `Score.add` takes ten times as long.
+pub inline fn OutcomeErrors.add(edit self, forecast: Value, outcome: Outcome) {
   @first.add(forecast, outcome.first)
   @latest.add(forecast, outcome.latest)
 }
